@@ -1,0 +1,1 @@
+# files: legacy/flat_saves.py

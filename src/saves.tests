@@ -1,0 +1,61 @@
+import ./old_module { OldModule }
+
+const every_step = """
+  script Cat
+  1 count 3
+  2 jump 5 when counted
+  3 do say é
+  4 jump 2
+  script Dog
+  1 jump 3 if won
+  2 jump 4 unless lost
+  3 stop
+
+  """
+
+fn load_all(save: Str) -> List<Script> { split(save).map(saved => saved.load()) }
+
+// Both loaders have to give the same scripts, or both refuse the save.
+fn expect_same_as_old_loader(save: Str) {
+  old_scripts: List<Script>? = OldModule.load(save) catch _ { none }
+  new_scripts: List<Script>? = load_all(save) catch _ { none }
+  expect new_scripts == old_scripts
+}
+
+test "every kind of step loads as it did" {
+  save = every_step.replace("\n", each("\n", "\r\n", "\n\n"))
+  expect load_all(save) == OldModule.load(every_step)
+  expect load_all(save)[1].steps == [:jump_if("won", 2), :jump_unless("lost", 3), :stop]
+}
+
+test "a save with one byte changed, added or removed loads as it did" {
+  for at in 0..every_step.size {
+    for replacement in ["", " ", "\n", "\r", "\t", "0", "4", "9", "x", "\u{2028}", "\u{663}"] {
+      for removed in 0..=1 {
+        before = every_step.slice(0, at) else continue
+        after = every_step.slice(at + removed, every_step.size) else continue
+        expect_same_as_old_loader("{before}{replacement}{after}")
+      }
+    }
+  }
+}
+
+test "any text in a name or a step loads as it did" (name: Text, text: Text) {
+  for start in ["", "do ", "jump ", "jump 1 if "] {
+    expect_same_as_old_loader("script {name}\n1 {start}{text}")
+  }
+}
+
+test "damage is found on its line of the save" {
+  scripts = split("\nscript a\n\n2 stop\nscript b\n1 fly\nscript c\n1 jump 3\nscript \n")
+  expect scripts[0].load() fails Damaged { line_number: 4, damage: :bad_number }
+  expect scripts[1].load() fails Damaged { line_number: 6, damage: :bad_step }
+  expect scripts[2].load() fails Damaged { line_number: 8, damage: :jump_past_end }
+  expect scripts[3].load() fails Damaged { line_number: 9, damage: :bad_name }
+  expect split("\n1 stop\nscript a\n") fails NotASave { line_number: 2 }
+}
+
+test "splitting a save loses nothing" (pieces: List<Text>) {
+  save = "script " + pieces.join(each("\n", "\nscript "))
+  expect split(save).map(saved => saved.text).join("") == save
+}
