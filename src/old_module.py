@@ -1,8 +1,66 @@
 """The Python side of old_module.stet."""
 
 import flat_saves
-from flat_saves import Count, Do, Jump, Stop
+from flat_saves import Count, Do, Forever, If, Jump, Leave, Next, Repeat, Stop, Until
 from stet import Script, Step
+
+
+def _read_block(text):
+    """Returns the block that a line begins, with nothing inside it yet."""
+    match text.split(" ", 1):
+        case ["do", action]:
+            return Do(action)
+        case ["stop"]:
+            return Stop()
+        case ["leave", "loop"]:
+            return Leave()
+        case ["next", "turn"]:
+            return Next()
+        case ["if", condition]:
+            return If(condition, [])
+        case ["repeat", times]:
+            return Repeat(times, [])
+        case ["until", condition]:
+            return Until(condition, [])
+        case ["forever"]:
+            return Forever([])
+    raise ValueError(f"not a block: {text!r}")
+
+
+def _read_blocks(lines):
+    """Turns the lines that blocks.stet prints into the old module's blocks."""
+    blocks = []
+    bodies = [blocks]  # The lists that are still being filled. Each is inside the last block of the one before.
+    for line in lines:
+        text = line.lstrip(" ")
+        if text in ("else", "end"):
+            bodies.pop()
+        if not bodies or line != "  " * len(bodies) + text:
+            raise ValueError(f"badly nested: {line!r}")
+
+        if text == "else":
+            block = bodies[-1][-1]
+            if not isinstance(block, If) or block.otherwise is not None:
+                raise ValueError("an else has no if")
+            block.otherwise = []
+            bodies.append(block.otherwise)
+        elif text != "end":
+            block = _read_block(text)
+            bodies[-1].append(block)
+            if isinstance(block, If | Repeat | Until | Forever):
+                bodies.append(block.body)
+
+    if len(bodies) > 1:
+        raise ValueError("a block has no end")
+    return blocks
+
+
+def flatten(outline):
+    heading, *lines = flat_saves.lines_of(outline)
+    if not heading.startswith("script "):
+        raise ValueError(f"not a heading: {heading!r}")
+    steps = flat_saves.flatten(_read_blocks(lines))
+    return flat_saves.save([flat_saves.Script(heading.removeprefix("script "), steps)])
 
 
 def _stet_step(step):
