@@ -1,0 +1,33 @@
+import ./blocks { outline }
+import ./old_module { OldModule }
+import ./saves
+
+fn old_flatten(blocks: [Block]) -> List<Step> {
+  saves.split(OldModule.flatten(outline("Cat", blocks)))[0].load().steps
+}
+
+fn expect_recovered(blocks: [Block]) { expect nest(old_flatten(blocks)) == blocks }
+
+const a: Block = :action("a")
+const b: Block = :action("b")
+
+test "choices are recovered, however they nest" {
+  expect_recovered([])
+  expect_recovered([a, :if_then("x", [b]), :if_else("y", [a], [:if_else("z", [b], [a])]), b])
+  expect_recovered([:if_else("x", [:if_then("y", [a])], [b])])
+  expect_recovered([:if_then("x", [:if_else("y", [a], [b])])])
+}
+
+test "empty branches are kept, and an empty else stays with its own if" {
+  expect_recovered([:if_then("x", []), :if_else("y", [], [])])
+  expect_recovered([:if_then("x", [:if_else("y", [a], [])])])
+  expect_recovered([:if_else("x", [:if_then("y", [a])], [])])
+}
+
+test "blocks after a stop are kept" { expect_recovered([:stop, a, :if_then("x", [:stop, b])]) }
+
+test "choices that overlap are tangled" {
+  expect nest([:jump_unless("x", 2), :jump_unless("y", 3), :stop]) fails Tangled { at: 1 }
+  expect nest([:jump(2), :stop, :stop]) fails Tangled { at: 0 }
+  expect nest([:stop, :jump_unless("x", each(0, 1, 3))]) fails Tangled { at: 1 }
+}
