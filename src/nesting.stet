@@ -4,11 +4,18 @@
 //
 //   if c A              jump_unless(c, END)  A                       END:
 //   if c A else B       jump_unless(c, ELSE) A  jump(END)  ELSE: B   END:
+//   repeat n A          count(n)  TOP: jump_when_counted(EXIT)  A  jump(TOP)  EXIT:
+//   until c A           TOP: jump_if(c, EXIT)  A  jump(TOP)  EXIT:
+//   leave loop          jump(EXIT), of the innermost loop
+//   next turn           jump(TOP), of the innermost loop
 import ./blocks { Block }
 import ./steps { Label, Step }
 
 // The step at this index is no part of any block.
 pub data Tangled { at: Size }
+
+// Where a loop's turns begin, and the index after its last step.
+data Loop { top: Size, exit: Size }
 
 // A script's steps, with an index of where their jumps land.
 type Flat {
@@ -25,12 +32,12 @@ fn Flat.new(steps: [Step]) -> Flat {
   Flat { steps, last_unless_to }
 }
 
-pub fn nest(steps: [Step]) -> List<Block> { Flat(steps).blocks_in(0, steps.size) }
+pub fn nest(steps: [Step]) -> List<Block> { Flat(steps).blocks_in(0, steps.size, none) }
 
-fn Flat.blocks_in(self, start: Size, end: Size) -> List<Block> {
+fn Flat.blocks_in(self, start: Size, end: Size, inside: Loop?) -> List<Block> {
   var blocks = List<Block>(), at = start
   while at < end {
-    (block, after) = @block_at(at, end)
+    (block, after) = @block_at(at, end, inside)
     blocks.push(block)
     at = after
   }
@@ -39,20 +46,36 @@ fn Flat.blocks_in(self, start: Size, end: Size) -> List<Block> {
 }
 
 // Returns the block that starts at `at` and fits before `end`, and the index after it.
-fn Flat.block_at(self, at: Size, end: Size) -> (Block, Size) {
+fn Flat.block_at(self, at: Size, end: Size, inside: Loop?) -> (Block, Size) {
   match @steps[at] {
     :action(action) => (:action(action), at + 1)
     :stop => (:stop, at + 1)
     :jump_unless(condition, to) if at < to <= end => {
       if @else_end(at, to, end) is some(after) {
-        body = @blocks_in(at + 1, to - 1)
-        (:if_else(condition, body, @blocks_in(to, after)), after)
+        body = @blocks_in(at + 1, to - 1, inside)
+        (:if_else(condition, body, @blocks_in(to, after, inside)), after)
       } else {
-        (:if_then(condition, @blocks_in(at + 1, to)), to)
+        (:if_then(condition, @blocks_in(at + 1, to, inside)), to)
       }
     }
+    :jump_if(condition, exit) if @is_loop(at, exit, end) => {
+      (:until(condition, @blocks_in(at + 1, exit - 1, Loop { top: at, exit })), exit)
+    }
+    :count(times) => {
+      top = at + 1
+      some(:jump_when_counted(exit)) = @steps.get(top) else fail Tangled { at }
+      if not @is_loop(top, exit, end) { fail Tangled { at: top } }
+      (:repeat(times, @blocks_in(top + 1, exit - 1, Loop { top, exit })), exit)
+    }
+    :jump(to) if inside?.exit == to => (:leave_loop, at + 1)
+    :jump(to) if inside?.top == to => (:next_turn, at + 1)
     else => fail Tangled { at }
   }
+}
+
+// Says whether the test at `top` has a loop that jumps back to it, and that fits before `end`.
+fn Flat.is_loop(self, top: Size, exit: Size, end: Size) -> Bool {
+  top + 1 < exit <= end and @steps[exit - 1] == :jump(top)
 }
 
 // Returns where the else ends, if the `jump_unless` at `at`, which goes to `to`, has one.

@@ -31,3 +31,27 @@ test "choices that overlap are tangled" {
   expect nest([:jump(2), :stop, :stop]) fails Tangled { at: 0 }
   expect nest([:stop, :jump_unless("x", each(0, 1, 3))]) fails Tangled { at: 1 }
 }
+
+test "repeats are recovered, with their early exits" {
+  expect_recovered([:repeat("3", []), :until("x", [])])
+  expect_recovered([:repeat("3", [:until("x", [a, :leave_loop]), :if_then("y", [:next_turn]), b])])
+  expect_recovered([:until("x", [:if_then("y", [a, :leave_loop]), b])])
+  expect_recovered([:until("x", [:if_else("y", [:leave_loop], [:next_turn])])])
+}
+
+test "blocks after an early exit are kept" {
+  expect_recovered([:repeat("3", [each(Block.leave_loop, Block.next_turn), a, :until("x", [b])])])
+}
+
+test "a jump out of two loops at once is tangled" {
+  expect nest([:jump_if("x", 5), :jump_if("y", 4), :jump(5), :jump(1), :jump(0)]) fails Tangled {
+    at: 2,
+  }
+}
+
+test "half of a repeat is tangled" {
+  expect nest([:count("3")]) fails Tangled { at: 0 }
+  expect nest([:jump_when_counted(2), :jump(0)]) fails Tangled { at: 0 }
+  expect nest([:count("3"), :jump_when_counted(3), :stop]) fails Tangled { at: 1 }
+  expect nest([:jump_if("x", 2), :stop]) fails Tangled { at: 0 }
+}
