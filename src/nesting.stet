@@ -6,6 +6,7 @@
 //   if c A else B       jump_unless(c, ELSE) A  jump(END)  ELSE: B   END:
 //   repeat n A          count(n)  TOP: jump_when_counted(EXIT)  A  jump(TOP)  EXIT:
 //   until c A           TOP: jump_if(c, EXIT)  A  jump(TOP)  EXIT:
+//   forever A           TOP: A  jump(TOP)  EXIT:
 //   leave loop          jump(EXIT), of the innermost loop
 //   next turn           jump(TOP), of the innermost loop
 import ./blocks { Block }
@@ -21,15 +22,17 @@ data Loop { top: Size, exit: Size }
 type Flat {
   steps: [Step],
   last_unless_to: Map<Size, Size>,  // For each target, the last `jump_unless` that goes there.
+  last_jump_back_to: Map<Size, Size>,
 }
 
 fn Flat.new(steps: [Step]) -> Flat {
-  var last_unless_to = Map<Size, Size>()
+  var last_unless_to = Map<Size, Size>(), last_jump_back_to = Map<Size, Size>()
   for at, step in steps {
     if step is :jump_unless(_, to) { last_unless_to[to] = at }
+    if step is :jump(to) and to <= at { last_jump_back_to[to] = at }
   }
 
-  Flat { steps, last_unless_to }
+  Flat { steps, last_unless_to, last_jump_back_to }
 }
 
 pub fn nest(steps: [Step]) -> List<Block> { Flat(steps).blocks_in(0, steps.size, none) }
@@ -47,6 +50,11 @@ fn Flat.blocks_in(self, start: Size, end: Size, inside: Loop?) -> List<Block> {
 
 // Returns the block that starts at `at` and fits before `end`, and the index after it.
 fn Flat.block_at(self, at: Size, end: Size, inside: Loop?) -> (Block, Size) {
+  if @forever_exit(at, end, inside) is some(exit) {
+    if exit > end { fail Tangled { at: exit - 1 } }  // It jumps back into a block that has ended.
+    return (:forever(@blocks_in(at, exit - 1, Loop { top: at, exit })), exit)
+  }
+
   match @steps[at] {
     :action(action) => (:action(action), at + 1)
     :stop => (:stop, at + 1)
@@ -83,4 +91,35 @@ fn Flat.else_end(self, at: Size, to: Size, end: Size) -> Size? {
   // If an inner choice ends at `to` as well, the step before `to` belongs to that one.
   if @last_unless_to.get(to) != at { return none }
   if @steps[to - 1] is :jump(after) and to <= after <= end { after } else { none }
+}
+
+// Returns the exit of the forever loop that starts at `at`, if one does. No step marks such a
+// loop's start, so it shows only in the jumps back to it.
+fn Flat.forever_exit(self, at: Size, end: Size, inside: Loop?) -> Size? {
+  if inside?.top == at { return @inner_forever_exit(at, end) }
+
+  exit = (try @last_jump_back_to.get(at)) + 1
+  is_until = @steps[at] is :jump_if(_, to) and to == exit
+  if is_until { none } else { exit }
+}
+
+// At the very start of a forever loop, a jump back to `top` may be a `next turn`, or may close an
+// inner forever loop that starts there too. It's read as closing one if a jump leaves that loop and
+// nothing else reaches past it. Those steps then stand by themselves, so the choice can't spoil the
+// rest of the script, and there's no need to backtrack. Returns the outermost such loop's exit.
+fn Flat.inner_forever_exit(self, top: Size, end: Size) -> Size? {
+  var exit: Size? = none, furthest_jump = top, furthest_test = top
+  for at in top..end {
+    step = @steps[at]
+    to = step.target() else continue
+    if step is not :jump(_) {
+      furthest_test = max(furthest_test, to)
+    } else if to != top {
+      furthest_jump = max(furthest_jump, to)
+    } else if furthest_jump == at + 1 and furthest_test <= at {
+      exit = at + 1
+    }
+  }
+
+  exit
 }

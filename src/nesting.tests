@@ -55,3 +55,27 @@ test "half of a repeat is tangled" {
   expect nest([:count("3"), :jump_when_counted(3), :stop]) fails Tangled { at: 1 }
   expect nest([:jump_if("x", 2), :stop]) fails Tangled { at: 0 }
 }
+
+test "forever loops are recovered, with the blocks after them that can never run" {
+  expect_recovered([:forever([]), a, :forever([b, :forever([a]), b])])
+  expect_recovered([:forever([a, :if_then("x", [:leave_loop]), :if_then("y", [:next_turn]), b])])
+}
+
+test "loops that start at the same step are told apart" {
+  expect_recovered([:forever([:until("x", [:next_turn]), :next_turn, a])])
+  expect_recovered([:forever([:repeat("3", [a])])])
+
+  inner: Block = :forever([a, :if_then("x", [:leave_loop])])
+  expect_recovered([:forever([:forever([inner, :if_then("y", [:leave_loop]), b]), a])])
+}
+
+test "a jump back to the top is a next turn unless it closes a loop that's left" {
+  expect_recovered([:forever([:if_then("x", [:leave_loop]), :if_else("y", [a], [:next_turn]), b])])
+  expect nest(old_flatten([:forever([:forever([a]), b])])) == [:forever([a, :next_turn, b])]
+}
+
+test "a jump into a loop, and loops that overlap, are tangled" {
+  expect nest([:jump(2), :stop, :stop, :jump(1)]) fails Tangled { at: 0 }
+  expect nest([:stop, :stop, :jump(0), :jump(1)]) fails Tangled { at: 3 }
+  expect nest([:jump_unless("x", 2), :stop, :jump(1)]) fails Tangled { at: 2 }
+}
