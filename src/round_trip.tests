@@ -1,0 +1,164 @@
+// Whatever was built from blocks has to be recovered. These tests try every small script and many
+// large ones, against a plain model of the old module's `flatten`.
+import random
+import ./blocks { Block, outline }
+import ./nesting { nest }
+import ./old_module { OldModule }
+import ./saves
+import ./steps { Step }
+
+fn step_count(blocks: [Block]) -> Int {
+  blocks.sum(block => match block {
+    :action(_) | :stop | :leave_loop | :next_turn => 1
+    :if_then(_, body) | :forever(body) => 1 + step_count(body)
+    :if_else(_, body, otherwise) => 2 + step_count(body) + step_count(otherwise)
+    :until(_, body) => 2 + step_count(body)
+    :repeat(_, body) => 3 + step_count(body)
+  })
+}
+
+fn add_steps(edit steps: List<Step>, blocks: [Block], top: Size, exit: Size) {
+  for block in blocks {
+    start = steps.size
+    end = start + step_count([block])
+    match block {
+      :action(action) => steps.push(:action(action))
+      :stop => steps.push(:stop)
+      :leave_loop => steps.push(:jump(exit))
+      :next_turn => steps.push(:jump(top))
+      :if_then(condition, body) => {
+        steps.push(:jump_unless(condition, end))
+        add_steps(edit steps, body, top, exit)
+      }
+      :if_else(condition, body, otherwise) => {
+        steps.push(:jump_unless(condition, end - step_count(otherwise)))
+        add_steps(edit steps, body, top, exit)
+        steps.push(:jump(end))
+        add_steps(edit steps, otherwise, top, exit)
+      }
+      :repeat(times, body) => {
+        steps.append([:count(times), :jump_when_counted(end)])
+        add_steps(edit steps, body, start + 1, end)
+        steps.push(:jump(start + 1))
+      }
+      :until(condition, body) => {
+        steps.push(:jump_if(condition, end))
+        add_steps(edit steps, body, start, end)
+        steps.push(:jump(start))
+      }
+      :forever(body) => {
+        add_steps(edit steps, body, start, end)
+        steps.push(:jump(start))
+      }
+    }
+  }
+}
+
+fn flatten(blocks: [Block]) -> List<Step> {
+  var steps = List<Step>()
+  add_steps(edit steps, blocks, 0, 0)
+  steps
+}
+
+// Returns every block that flattens to `size` steps. A stop nests as an action does, so it's left
+// out.
+fn every_block(size: Int, in_loop: Bool) -> List<Block> {
+  var found = List<Block>()
+  if size == 1 { found.push(:action("a")) }
+  if size == 1 and in_loop { found.append([:leave_loop, :next_turn]) }
+  for body in every_script(size - 1, in_loop) { found.push(:if_then("x", body)) }
+  for body in every_script(size - 1, true) { found.push(:forever(body)) }
+  for body in every_script(size - 2, true) { found.push(:until("x", body)) }
+  for body in every_script(size - 3, true) { found.push(:repeat("3", body)) }
+  for body_size in 0..size - 1 {
+    endings = every_script(size - 2 - body_size, in_loop)
+    for body in every_script(body_size, in_loop) {
+      for otherwise in endings { found.push(:if_else("x", body, otherwise)) }
+    }
+  }
+
+  found
+}
+
+fn every_script(size: Int, in_loop: Bool) -> List<List<Block>> {
+  var found = List<List<Block>>()
+  if size == 0 { found.push([]) }
+  for last_size in 1..=size {
+    starts = every_script(size - last_size, in_loop)
+    for last in every_block(last_size, in_loop) {
+      for start in starts { found.push(start + [last]) }
+    }
+  }
+
+  found
+}
+
+test "every script of up to seven steps is recovered" {
+  set_time_limit(120s)
+  for size in 0..=7 {
+    for blocks in every_script(size, false) {
+      steps = flatten(blocks)
+      expect flatten(nest(steps)) == steps
+    }
+  }
+}
+
+// Most of these blocks are jumps, since that's where a script can be misread.
+fn random_blocks(edit rng: random.Rng, depth: Int, in_loop: Bool) -> List<Block> {
+  var found = List<Block>()
+  for _ in 0..rng.below(4) {
+    found.push(match rng.below(if depth > 0 { 12 } else { 4 }) {
+      0 => :action("say {rng.below(100)}")
+      1 | 2 if in_loop => :leave_loop
+      3 if in_loop => :next_turn
+      1..=3 => :stop
+      4 | 5 => :if_then("x", random_blocks(edit rng, depth - 1, in_loop))
+      6 => {
+        body = random_blocks(edit rng, depth - 1, in_loop)
+        :if_else("y", body, random_blocks(edit rng, depth - 1, in_loop))
+      }
+      7 => :repeat("3", random_blocks(edit rng, depth - 1, true))
+      8 => :until("z", random_blocks(edit rng, depth - 1, true))
+      else => :forever(random_blocks(edit rng, depth - 1, true))
+    })
+  }
+
+  found
+}
+
+test "larger scripts are recovered" {
+  set_time_limit(120s)
+  var rng = random.new(1)
+  for round in 0..100_000 {
+    steps = flatten(random_blocks(edit rng, 2 + round % 6, false))
+    expect flatten(nest(steps)) == steps
+  }
+}
+
+test "what the old module saves is recovered, and the model agrees with it" (seed: u64) {
+  var rng = random.new(seed)
+  blocks = random_blocks(edit rng, 6, false)
+  save = OldModule.flatten(outline("Cat", blocks))
+  steps = saves.split(save)[0].load().steps
+  expect steps == flatten(blocks)
+  expect OldModule.flatten(outline("Cat", nest(steps))) == save
+}
+
+test "a script with one jump moved is recovered exactly, or not at all" (seed: u64) {
+  var rng = random.new(seed)
+  original = flatten(random_blocks(edit rng, 3, false))
+  for at in 0..original.size {
+    for to in 0..=original.size + 1 {
+      var steps = copy original
+      steps[at] = match steps[at] {
+        :jump_if(condition, _) => :jump_if(condition, to)
+        :jump_unless(condition, _) => :jump_unless(condition, to)
+        :jump_when_counted(_) => :jump_when_counted(to)
+        else => :jump(to)
+      }
+
+      recovered = nest(steps) catch nesting.Tangled { .. } { continue }
+      expect flatten(recovered) == steps
+    }
+  }
+}
