@@ -12,6 +12,10 @@
 import ./blocks { Block }
 import ./steps { Label, Step }
 
+// The old module recurses once for each level, and Python stops it short of 1,000, so it never
+// saved a deeper script. The limit keeps a made-up save from overflowing the stack here.
+pub const max_nesting = 1000
+
 // The step at this index is no part of any block.
 pub data Tangled { at: Size }
 
@@ -38,6 +42,8 @@ fn Flat.new(steps: [Step]) -> Flat {
 pub fn nest(steps: [Step]) -> List<Block> { Flat(steps).blocks_in(0, steps.size, none) }
 
 fn Flat.blocks_in(self, start: Size, end: Size, inside: Loop?) -> List<Block> {
+  max_depth max_nesting + 1
+
   var blocks = List<Block>(), at = start
   while at < end {
     (block, after) = @block_at(at, end, inside)

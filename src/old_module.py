@@ -1,8 +1,13 @@
 """The Python side of old_module.stet."""
 
+import sys
+
 import flat_saves
 from flat_saves import Count, Do, Forever, If, Jump, Leave, Next, Repeat, Stop, Until
 from stet import Script, Step
+
+# Leaves room for the old module to recurse as deep as max_nesting in nesting.stet.
+sys.setrecursionlimit(2000)
 
 
 def _read_block(text):

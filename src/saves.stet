@@ -49,6 +49,9 @@ fn Saved.lines(self) -> List<(Int, Str)> {
   lines
 }
 
+// Returns the script as the old module writes it, which is with no CR and no empty lines.
+pub fn Saved.as_written(self) -> Text { @lines().map(((_, line)) => "{line}\n").join("") }
+
 pub fn Saved.name(self) -> Str { without_line_end(@text.cut('\n').0).trim_prefix(heading) }
 
 pub fn Saved.load(self) -> Script {

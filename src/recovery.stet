@@ -1,0 +1,51 @@
+// Decides what's printed for each script: blocks that the old module has checked, or the script
+// as it was saved.
+import glue
+import ./blocks
+import ./nesting { Tangled }
+import ./old_module { OldModule }
+import ./saves { Damaged, Saved }
+
+// Why a script was kept as steps.
+pub type Problem =
+  | damaged(Damaged)
+  | tangled(Tangled)
+  | too_deep
+  | different_steps
+  | old_module_failed(glue.LibraryError)
+
+// What to print for a script. It has a problem if it was kept as steps.
+pub data Outcome { text: Text, problem: Problem? }
+
+pub fn recover(saved: Saved) -> Outcome {
+  outline = checked_outline(saved) catch problem { return Outcome { text: saved.text, problem } }
+  Outcome { text: outline, problem: none }
+}
+
+fn checked_outline(saved: Saved) -> Text {
+  script = saved.load() catch damaged { fail Problem.damaged(damaged) }
+  nested = nesting.nest(script.steps) catch e {
+    fail match e {
+      Tangled(tangled) => Problem.tangled(tangled)
+      TooDeep(_) => Problem.too_deep
+    }
+  }
+
+  // This compares the text that's printed with the text that was saved, so it also checks the
+  // loading and the printing.
+  outline = blocks.outline(script.name, nested)
+  flattened = OldModule.flatten(outline) catch e { fail Problem.old_module_failed(e) }
+  if flattened != saved.as_written() { fail Problem.different_steps }
+
+  outline
+}
+
+pub fn Problem.explanation(self) -> Text {
+  match self {
+    :damaged(damaged) => "{damaged.damage.message}, on line {damaged.line_number}"
+    :tangled(tangled) => "its jumps can't be nested, at step {tangled.at + 1}"
+    :too_deep => "its blocks are nested more than {nesting.max_nesting.with_commas()} deep"
+    :different_steps => "the old module flattened its blocks to different steps"
+    :old_module_failed(e) => "the old module couldn't flatten its blocks: {e.message}"
+  }
+}

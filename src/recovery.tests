@@ -1,0 +1,55 @@
+fn saved(text: Str) -> Saved { Saved { line_number: 1, text } }
+
+fn kept(text: Str, problem: Problem) -> Outcome { Outcome { text, problem } }
+
+const dance = "script Cat\r\n1 do dance\r\n\r\n2 jump 1"
+
+test "a script's blocks are given once the old module has flattened them" {
+  outline = "script Cat\n  forever\n    do dance\n  end\n"
+  expect recover(saved(dance)) == Outcome { text: outline, problem: none }
+  expect OldModule.flatten.calls.map(call => call.args.outline) == [outline]
+}
+
+test "a script is kept if the old module gets other steps" {
+  OldModule.flatten.answer_next(
+    each(
+      "",
+      "script Cat\n1 do dance\n",
+      "script Cat\n1 do dance\n2 jump 2\n",
+      "script Dog\n1 do dance\n2 jump 1\n",
+    )
+  )
+  expect recover(saved(dance)) == kept(dance, :different_steps)
+}
+
+type BrokenModule {}
+
+BrokenModule is OldModule {
+  fn flatten(self, _outline: Str) -> Text { fail glue.LibraryError { message: "oops" } }
+  fn load(self, _save: Str) -> List<saves.Script> { panic("the old loader is never used") }
+}
+
+test "a script is kept if the old module fails" with OldModule = BrokenModule {} {
+  expect recover(saved(dance))
+    == kept(dance, :old_module_failed(glue.LibraryError { message: "oops" }))
+}
+
+test "a tangled or damaged script is kept byte for byte" {
+  tangled = "script Cat\r\n1 jump 3\n\n2 do a \r\n3 stop"
+  expect recover(saved(tangled)) == kept(tangled, :tangled(Tangled { at: 0 }))
+
+  damaged = "script Cat\n1 fly\r\n\n"
+  expect recover(saved(damaged))
+    == kept(damaged, :damaged(Damaged { line_number: 2, damage: :bad_step }))
+}
+
+fn nested_choices(depth: Int) -> Text {
+  var text = "script Cat\n"
+  for number in 1..=depth { text.add("{number} jump {depth + 1} unless x\n") }
+  text
+}
+
+test "blocks are recovered up to 1,000 deep" {
+  expect recover(saved(nested_choices(1000))).problem is none
+  expect recover(saved(nested_choices(1001))) == kept(nested_choices(1001), :too_deep)
+}
