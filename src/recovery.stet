@@ -15,11 +15,11 @@ pub type Problem =
   | old_module_failed(glue.LibraryError)
 
 // What to print for a script. It has a problem if it was kept as steps.
-pub data Outcome { text: Text, problem: Problem? }
+pub data Outcome { output: List<u8>, problem: Problem? }
 
 pub fn recover(saved: Saved) -> Outcome {
-  outline = checked_outline(saved) catch problem { return Outcome { text: saved.text, problem } }
-  Outcome { text: outline, problem: none }
+  outline = checked_outline(saved) catch problem { return Outcome { output: saved.bytes, problem } }
+  Outcome { output: outline.bytes, problem: none }
 }
 
 fn checked_outline(saved: Saved) -> Text {
@@ -34,8 +34,9 @@ fn checked_outline(saved: Saved) -> Text {
   // This compares the text that's printed with the text that was saved, so it also checks the
   // loading and the printing.
   outline = blocks.outline(script.name, nested)
+  original = saved.as_written() catch damaged { fail Problem.damaged(damaged) }
   flattened = OldModule.flatten(outline) catch e { fail Problem.old_module_failed(e) }
-  if flattened != saved.as_written() { fail Problem.different_steps }
+  if flattened != original { fail Problem.different_steps }
 
   outline
 }

@@ -1,12 +1,12 @@
-fn saved(text: Str) -> Saved { Saved { line_number: 1, text } }
+fn saved(text: [u8]) -> Saved { Saved { line_number: 1, bytes: text } }
 
-fn kept(text: Str, problem: Problem) -> Outcome { Outcome { text, problem } }
+fn kept(text: [u8], problem: Problem) -> Outcome { Outcome { output: text, problem } }
 
 const dance = "script Cat\r\n1 do dance\r\n\r\n2 jump 1"
 
 test "a script's blocks are given once the old module has flattened them" {
   outline = "script Cat\n  forever\n    do dance\n  end\n"
-  expect recover(saved(dance)) == Outcome { text: outline, problem: none }
+  expect recover(saved(dance)) == Outcome { output: outline.bytes, problem: none }
   expect OldModule.flatten.calls.map(call => call.args.outline) == [outline]
 }
 
@@ -52,4 +52,14 @@ fn nested_choices(depth: Int) -> Text {
 test "blocks are recovered up to 1,000 deep" {
   expect recover(saved(nested_choices(1000))).problem is none
   expect recover(saved(nested_choices(1001))) == kept(nested_choices(1001), :too_deep)
+}
+
+test "a save that's cut off inside a character loses only its last script" {
+  save = "script Cat\n1 stop\nscript Dog\n1 do say é".bytes
+  outcomes = saves.split(save[..save.size - 1]).map(script => recover(script))
+  expect outcomes[0].problem is none
+  expect outcomes[1] == kept(
+    concat(["script Dog\n1 do say ", [0xc3]]),
+    :damaged(Damaged { line_number: 4, damage: :not_utf8 }),
+  )
 }

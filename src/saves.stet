@@ -5,7 +5,7 @@ import ./steps { Label, Step }
 const heading = "script "
 
 // One script's part of a save, byte for byte, from its heading up to the next one.
-pub data Saved { line_number: Int, text: Text }
+pub data Saved { line_number: Int, bytes: List<u8> }
 
 pub data Script { name: Label, steps: List<Step> }
 
@@ -13,6 +13,7 @@ pub data Script { name: Label, steps: List<Step> }
 pub data NotASave { line_number: Int }
 
 pub table Damage | message: Str {
+  not_utf8       | "its text isn't UTF-8"
   bad_name       | "its name can't be read"
   bad_number     | "a step is missing or out of order"
   bad_step       | "a step can't be read"
@@ -21,15 +22,18 @@ pub table Damage | message: Str {
 
 pub data Damaged { line_number: Int, damage: Damage }
 
-fn without_line_end(line: Str) -> Str { line.trim_suffix("\n").trim_suffix("\r") }
+fn without_line_end(line: [u8]) -> [u8] {
+  content = line.strip_suffix("\n") else line
+  content.strip_suffix("\r") else content
+}
 
-pub fn split(save: Str) -> List<Saved> {
+pub fn split(save: [u8]) -> List<Saved> {
   var scripts = List<Saved>()
   for index, line in save.split_inclusive('\n') {
     if line.starts_with(heading) {
-      scripts.push(Saved { line_number: index + 1, text: line })
+      scripts.push(Saved { line_number: index + 1, bytes: line })
     } else if edit scripts.last() is some(script) {
-      script.text.add(line)
+      script.bytes.extend(line)
     } else if not without_line_end(line).is_empty() {
       fail NotASave { line_number: index + 1 }
     }
@@ -41,9 +45,10 @@ pub fn split(save: Str) -> List<Saved> {
 // Returns the lines that aren't empty, each with its number in the save.
 fn Saved.lines(self) -> List<(Int, Str)> {
   var lines = List<(Int, Str)>()
-  for index, line in @text.split_inclusive('\n') {
-    content = without_line_end(line)
-    if not content.is_empty() { lines.push((@line_number + index, content)) }
+  for index, line in @bytes.split_inclusive('\n') {
+    line_number = @line_number + index
+    text = without_line_end(line).utf8() else fail Damaged { line_number, damage: :not_utf8 }
+    if not text.is_empty() { lines.push((line_number, text)) }
   }
 
   lines
@@ -52,11 +57,14 @@ fn Saved.lines(self) -> List<(Int, Str)> {
 // Returns the script as the old module writes it, which is with no CR and no empty lines.
 pub fn Saved.as_written(self) -> Text { @lines().map(((_, line)) => "{line}\n").join("") }
 
-pub fn Saved.name(self) -> Str { without_line_end(@text.cut('\n').0).trim_prefix(heading) }
+// Returns the name for a message, even if the script is damaged.
+pub fn Saved.name(self) -> Text {
+  without_line_end(@bytes.cut('\n').0).utf8_lossy().trim_prefix(heading)
+}
 
 pub fn Saved.load(self) -> Script {
-  name = Label.of(@name()) else fail Damaged { line_number: @line_number, damage: :bad_name }
   lines = @lines()
+  name = Label.of(@name()) else fail Damaged { line_number: @line_number, damage: :bad_name }
   step_lines = lines[1..]
   var loaded = List<Step>()
   for index, (line_number, line) in step_lines {

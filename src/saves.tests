@@ -57,5 +57,5 @@ test "damage is found on its line of the save" {
 
 test "splitting a save loses nothing" (pieces: List<Text>) {
   save = "script " + pieces.join(each("\n", "\nscript "))
-  expect split(save).map(saved => saved.text).join("") == save
+  expect split(save).map(saved => saved.bytes).flatten() == save.bytes
 }
