@@ -1,0 +1,53 @@
+#!/usr/bin/env python3
+"""Runs the built program, $PROGRAM, on saves that are far longer and deeper than a child's."""
+
+import os
+import subprocess
+import sys
+from pathlib import Path
+
+sys.dont_write_bytecode = True
+sys.path.insert(0, str(Path(__file__).resolve().parent.parent / "legacy"))
+sys.setrecursionlimit(2000)
+
+from flat_saves import Do, Forever, If, Jump, Leave, Repeat, Script, flatten, save
+
+
+def expect(scripts, code, output=None, message=""):
+    """With no `output`, the save has to come out as it went in."""
+    text = save(scripts)
+    run = subprocess.run([os.environ["PROGRAM"]], input=text, capture_output=True, text=True)
+    name = scripts[0].name
+    assert run.returncode == code, f"{name}: exit code {run.returncode}: {run.stderr[:500]}"
+    assert run.stdout == (output or text), f"{name}: wrong output"
+    assert run.stderr == message, f"{name}: {run.stderr[:500]}"
+
+
+def kept(name, why):
+    return f'unflatten: line 1: "{name}" is kept as steps: {why}\n'
+
+
+hop = [Repeat("3", [If("hit", [Leave()], [Do("hop")])])]
+hop_text = "  repeat 3\n    if hit\n      leave loop\n    else\n      do hop\n    end\n  end\n"
+expect([Script("Long", flatten(hop * 30_000))], 0, "script Long\n" + hop_text * 30_000)
+expect([Script("Many", flatten(hop))] * 10_000, 0, ("script Many\n" + hop_text) * 10_000)
+
+# Loops that all start at the same step are the slowest to tell apart.
+blocks = [Do("hop")] * 10_000
+for _ in range(1000):
+    blocks = [Forever([*blocks, Leave()])]
+indents = ["  " * depth for depth in range(1, 1001)]
+deep_text = (
+    "script Deep\n"
+    + "".join(f"{indent}forever\n" for indent in indents)
+    + f"{indents[-1]}  do hop\n" * 10_000
+    + "".join(f"{indent}  leave loop\n{indent}end\n" for indent in reversed(indents))
+)
+expect([Script("Deep", flatten(blocks))], 0, deep_text)
+
+size = 200_000
+too_deep = [Jump(size + 1, "unless", "hit")] * size
+expect([Script("Abyss", too_deep)], 1, message=kept("Abyss", "its blocks are nested more than 1,000 deep"))
+
+overlapping = [Do("hop")] * size + [Jump(to) for to in range(1, size + 1)]
+expect([Script("Knot", overlapping)], 1, message=kept("Knot", f"its jumps can't be nested, at step {size + 2}"))
