@@ -10,7 +10,8 @@
 //   leave loop          jump(EXIT), of the innermost loop
 //   next turn           jump(TOP), of the innermost loop
 import ./blocks { Block }
-import ./steps { Label, Step }
+import ./flattening { Loop, are_laid_out, block_size, flattens_to, is_laid_out, step_count }
+import ./steps { Step }
 
 // The old module recurses once for each level, and Python stops it short of 1,000, so it never
 // saved a deeper script. The limit keeps a made-up save from overflowing the stack here.
@@ -19,17 +20,17 @@ pub const max_nesting = 1000
 // The step at this index is no part of any block.
 pub data Tangled { at: Size }
 
-// Where a loop's turns begin, and the index after its last step.
-data Loop { top: Size, exit: Size }
-
 // A script's steps, with an index of where their jumps land.
 type Flat {
   steps: [Step],
   last_unless_to: Map<Size, Size>,  // For each target, the last `jump_unless` that goes there.
   last_jump_back_to: Map<Size, Size>,
 }
+  claim every to, at in @last_jump_back_to { to <= at < @steps.size and @steps[at] == :jump(to) }
 
 fn Flat.new(steps: [Step]) -> Flat {
+  claim result.steps == steps
+
   var last_unless_to = Map<Size, Size>(), last_jump_back_to = Map<Size, Size>()
   for at, step in steps {
     if step is :jump_unless(_, to) { last_unless_to[to] = at }
@@ -39,13 +40,25 @@ fn Flat.new(steps: [Step]) -> Flat {
   Flat { steps, last_unless_to, last_jump_back_to }
 }
 
-pub fn nest(steps: [Step]) -> List<Block> { Flat(steps).blocks_in(0, steps.size, none) }
+pub fn nest(steps: [Step]) -> List<Block> {
+  // What's recovered flattens back to exactly the same steps.
+  claim if succeeds { flattens_to(result, steps) }
+
+  Flat(steps).blocks_in(0, steps.size, none)
+}
 
 fn Flat.blocks_in(self, start: Size, end: Size, inside: Loop?) -> List<Block> {
   max_depth max_nesting + 1
+  require start <= end <= @steps.size
+  claim if succeeds {
+    step_count(result) == end - start and are_laid_out(result, @steps, start, inside)
+  }
 
   var blocks = List<Block>(), at = start
   while at < end {
+    invariant at <= end and step_count(blocks) == at - start
+    invariant are_laid_out(blocks, @steps, start, inside)
+
     (block, after) = @block_at(at, end, inside)
     blocks.push(block)
     at = after
@@ -56,6 +69,10 @@ fn Flat.blocks_in(self, start: Size, end: Size, inside: Loop?) -> List<Block> {
 
 // Returns the block that starts at `at` and fits before `end`, and the index after it.
 fn Flat.block_at(self, at: Size, end: Size, inside: Loop?) -> (Block, Size) {
+  require at < end <= @steps.size
+  claim if succeeds { result.1 == at + block_size(result.0) and result.1 <= end }
+  claim if succeeds { is_laid_out(result.0, @steps, at, inside) }
+
   if @forever_exit(at, end, inside) is some(exit) {
     if exit > end { fail Tangled { at: exit - 1 } }  // It jumps back into a block that has ended.
     return (:forever(@blocks_in(at, exit - 1, Loop { top: at, exit })), exit)
@@ -114,6 +131,8 @@ fn Flat.forever_exit(self, at: Size, end: Size, inside: Loop?) -> Size? {
 // nothing else reaches past it. Those steps then stand by themselves, so the choice can't spoil the
 // rest of the script, and there's no need to backtrack. Returns the outermost such loop's exit.
 fn Flat.inner_forever_exit(self, top: Size, end: Size) -> Size? {
+  claim if result is some(exit) { top < exit <= end and @steps[exit - 1] == :jump(top) }
+
   var exit: Size? = none, furthest_jump = top, furthest_test = top
   for at in top..end {
     step = @steps[at]
