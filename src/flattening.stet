@@ -75,3 +75,22 @@ pub spec fn is_laid_out(block: Block, steps: [Step], start: Int, inside: Loop?) 
     }
   }
 }
+
+// A child's actions in reading order, whether or not they can ever run.
+pub spec fn actions_in_blocks(blocks: [Block]) -> [Label] {
+  blocks.flat_map(block => actions_in_block(block))
+}
+
+pub spec fn actions_in_block(block: Block) -> [Label] {
+  match block {
+    :action(action) => [action]
+    :stop | :leave_loop | :next_turn => []
+    :if_then(_, body) | :repeat(_, body) | :until(_, body) | :forever(body) =>
+      actions_in_blocks(body)
+    :if_else(_, body, otherwise) => actions_in_blocks(body) + actions_in_blocks(otherwise)
+  }
+}
+
+pub spec fn actions_in_steps(steps: [Step]) -> [Label] {
+  steps.flat_map(step => if step is :action(action) { [action] } else { [] })
+}

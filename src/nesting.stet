@@ -10,7 +10,10 @@
 //   leave loop          jump(EXIT), of the innermost loop
 //   next turn           jump(TOP), of the innermost loop
 import ./blocks { Block }
-import ./flattening { Loop, are_laid_out, block_size, flattens_to, is_laid_out, step_count }
+import ./flattening {
+  Loop, actions_in_block, actions_in_blocks, actions_in_steps, are_laid_out, block_size,
+  flattens_to, is_laid_out, step_count,
+}
 import ./steps { Step }
 
 // The old module recurses once for each level, and Python stops it short of 1,000, so it never
@@ -44,6 +47,9 @@ pub fn nest(steps: [Step]) -> List<Block> {
   // What's recovered flattens back to exactly the same steps.
   claim if succeeds { flattens_to(result, steps) }
 
+  // No action is lost, repeated or moved, even one that can never run.
+  claim if succeeds { actions_in_blocks(result) == actions_in_steps(steps) }
+
   Flat(steps).blocks_in(0, steps.size, none)
 }
 
@@ -54,10 +60,15 @@ fn Flat.blocks_in(self, start: Size, end: Size, inside: Loop?) -> List<Block> {
     step_count(result) == end - start and are_laid_out(result, @steps, start, inside)
   }
 
+  claim if succeeds {
+    actions_in_blocks(result) == actions_in_steps(@steps[start..end])
+  }
+
   var blocks = List<Block>(), at = start
   while at < end {
     invariant at <= end and step_count(blocks) == at - start
     invariant are_laid_out(blocks, @steps, start, inside)
+    invariant actions_in_blocks(blocks) == actions_in_steps(@steps[start..at])
 
     (block, after) = @block_at(at, end, inside)
     blocks.push(block)
@@ -72,6 +83,9 @@ fn Flat.block_at(self, at: Size, end: Size, inside: Loop?) -> (Block, Size) {
   require at < end <= @steps.size
   claim if succeeds { result.1 == at + block_size(result.0) and result.1 <= end }
   claim if succeeds { is_laid_out(result.0, @steps, at, inside) }
+  claim if succeeds {
+    actions_in_block(result.0) == actions_in_steps(@steps[at..result.1])
+  }
 
   if @forever_exit(at, end, inside) is some(exit) {
     if exit > end { fail Tangled { at: exit - 1 } }  // It jumps back into a block that has ended.
