@@ -28,6 +28,24 @@ fn report(exit: Exit, message: Str) -> u8 {
 
 // Prints the scripts in order, reports each one that's kept as steps, and returns the exit code.
 fn print_scripts(scripts: [Saved]) -> u8 {
+  // Each write is the outcome of the next script in order, and no script is left out.
+  claim before io.write_stdout(output) {
+    last recovery.recover(script) returned outcome
+      and scripts.get(io.write_stdout.calls.size) == script
+      and output == outcome.output
+  }
+
+  claim if succeeds { io.write_stdout.calls.size == scripts.size }
+
+  // There's a report for each script that's kept, and the exit code says whether there were any.
+  claim if succeeds {
+    report.calls.size == recovery.recover.calls.count(call => call.result?.problem is not none)
+  }
+
+  claim if succeeds {
+    result == if report called { 1 } else { 0 }
+  }
+
   var code = Exit.all_recovered.code
   for script in scripts {
     outcome = recovery.recover(script)

@@ -18,6 +18,16 @@ pub type Problem =
 pub data Outcome { output: List<u8>, problem: Problem? }
 
 pub fn recover(saved: Saved) -> Outcome {
+  // A script that isn't recovered is kept byte for byte.
+  claim if result.problem is not none { result.output == saved.bytes }
+
+  // Otherwise the old module was given this very output, and gave back the saved script.
+  claim if result.problem is none {
+    any OldModule.flatten(outline) returned flattened {
+      outline.bytes == result.output and flattened == saved.as_written()
+    }
+  }
+
   outline = checked_outline(saved) catch problem { return Outcome { output: saved.bytes, problem } }
   Outcome { output: outline.bytes, problem: none }
 }

@@ -28,8 +28,21 @@ fn without_line_end(line: [u8]) -> [u8] {
 }
 
 pub fn split(save: [u8]) -> List<Saved> {
+  // The scripts add up to the whole save, apart from any empty lines before the first.
+  claim if succeeds and save.starts_with(heading) {
+    result.flat_map(script => script.bytes) == save
+  }
+
   var scripts = List<Saved>()
-  for index, line in save.split_inclusive('\n') {
+  lines = save.split_inclusive('\n')
+  prove lines.flat_map(line => line) == save
+  prove if save.starts_with(heading) { lines.size > 0 and lines[0].starts_with(heading) }
+  for index, line in lines {
+    invariant if save.starts_with(heading) {
+      scripts.flat_map(script => script.bytes) == lines[..index].flat_map(each_line => each_line)
+        and (index == 0 or scripts.size > 0)
+    }
+
     if line.starts_with(heading) {
       scripts.push(Saved { line_number: index + 1, bytes: line })
     } else if edit scripts.last() is some(script) {
