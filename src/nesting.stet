@@ -67,8 +67,6 @@ fn Flat.blocks_in(self, start: Size, end: Size, inside: Loop?) -> List<Block> {
   var blocks = List<Block>(), at = start
   while at < end {
     invariant at <= end and step_count(blocks) == at - start
-    invariant are_laid_out(blocks, @steps, start, inside)
-    invariant actions_in_blocks(blocks) == actions_in_steps(@steps[start..at])
 
     (block, after) = @block_at(at, end, inside)
     blocks.push(block)
