@@ -14,3 +14,19 @@
 5. A script that was built from blocks is never reported as one whose jumps can't be nested.
 6. Every script in a save comes out once, in its place, whatever is wrong with the others.
 7. The save itself is never changed.
+
+## Other rules
+- Of the readings that give the same steps, a jump back to the start of a `forever` is a `next turn`,
+  unless it can close an inner `forever` that has a `leave loop`. So an `else` that ends in
+  `next turn` may come back as such an inner loop.
+- An empty `else` is kept, since it has a step of its own.
+- A damaged script is kept and reported as a tangled one is, and the others are still recovered. The
+  old loader refused the whole save. Damage is a name or step that can't be read, a step out of
+  order, a jump past the end, or text that isn't UTF-8.
+- A script whose blocks would nest more than 1,000 deep is kept and reported. Python's recursion
+  limit kept the old module from saving one that deep.
+- Lines may end in LF or CR LF, and empty lines are ignored. Blocks are printed with LF.
+- An empty save has no scripts, and isn't an error. Any text before the first `script` line is.
+- Names, actions, conditions and counts are any non-empty text without CR or LF. They're never
+  interpreted, and are printed as saved, control characters included. Reports escape those.
+- Two scripts may have the same name.
