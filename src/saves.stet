@@ -1,5 +1,6 @@
 // Reads a save, in place of the old module's `load`. Each script is loaded by itself, so that a
 // damaged one doesn't take the others with it.
+import ./save_text { heading_indexes, is_empty_line, is_heading, joined, stray_line }
 import ./steps { Label, Step }
 
 const heading = "script "
@@ -23,25 +24,58 @@ pub table Damage | message: Str {
 pub data Damaged { line_number: Int, damage: Damage }
 
 fn without_line_end(line: [u8]) -> [u8] {
+  claim result.is_empty() == is_empty_line(line)
+
   content = line.strip_suffix("\n") else line
   content.strip_suffix("\r") else content
 }
 
+// Says whether each script has the lines from its own line number up to the next script's, or to
+// the end.
+spec fn are_cut_from(scripts: [Saved], lines: [[u8]]) -> Bool {
+  every at, script in scripts {
+    start = script.line_number - 1
+    end = if at + 1 < scripts.size { scripts[at + 1].line_number - 1 } else { lines.size }
+    0 <= start < end <= lines.size and script.bytes == joined(lines[start..end])
+  }
+}
+
 pub fn split(save: [u8]) -> List<Saved> {
+  spec save_lines = save.split_inclusive('\n')
+  spec skipped = save_lines.find_where(line => not is_empty_line(line)) else save_lines.size
+
+  // A save is refused only if there's text before its first heading, and that line is named.
+  claim match stray_line(save_lines) {
+    some(index) => fails NotASave { line_number: index + 1 }
+    none => succeeds
+  }
+
+  // There's a script for each heading, which has that line and all that follow up to the next one.
+  claim if succeeds {
+    result.map(script => script.line_number - 1) == heading_indexes(save_lines)
+      and are_cut_from(result, save_lines)
+  }
+
   // The scripts add up to the whole save, apart from any empty lines before the first.
-  claim if succeeds and save.starts_with(heading) {
-    result.flat_map(script => script.bytes) == save
+  claim if succeeds {
+    joined(save_lines[..skipped]) + result.flat_map(script => script.bytes) == save
   }
 
   var scripts = List<Saved>()
   lines = save.split_inclusive('\n')
   prove lines.flat_map(line => line) == save
-  prove if save.starts_with(heading) { lines.size > 0 and lines[0].starts_with(heading) }
   for index, line in lines {
-    invariant if save.starts_with(heading) {
-      scripts.flat_map(script => script.bytes) == lines[..index].flat_map(each_line => each_line)
-        and (index == 0 or scripts.size > 0)
+    invariant if scripts.is_empty() {
+      index <= skipped
+    } else {
+      skipped < index and is_heading(lines[skipped])
     }
+
+    invariant scripts.map(script => script.line_number - 1)
+      == range_list(0, index).filter(at => is_heading(lines[at]))
+    invariant are_cut_from(scripts, lines[..index])
+    invariant joined(lines[..min(skipped, index)]) + scripts.flat_map(script => script.bytes)
+      == joined(lines[..index])
 
     if line.starts_with(heading) {
       scripts.push(Saved { line_number: index + 1, bytes: line })

@@ -59,3 +59,19 @@ test "splitting a save loses nothing" (pieces: List<Text>) {
   save = "script " + pieces.join(each("\n", "\nscript "))
   expect split(save).map(saved => saved.bytes).flatten() == save.bytes
 }
+
+test "a save is cut before each heading and nowhere else" {
+  first = "script a\r\n1 do script b\n script c\nscript\n\rscript d\n\n"
+  expect split("\n\r\n{first}script \nscript e") == [
+    Saved { line_number: 3, bytes: first.bytes },
+    Saved { line_number: 9, bytes: "script \n".bytes },
+    Saved { line_number: 10, bytes: "script e".bytes },
+  ]
+}
+
+test "only empty lines may come before the first script" {
+  expect split(each("", "\n", "\r", "\n\r\n\r")) == []
+  expect split("\r\n{each(" ", "\r\r", "script", "\u{feff}script a")}\nscript b\n") fails NotASave {
+    line_number: 2,
+  }
+}

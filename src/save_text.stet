@@ -1,0 +1,21 @@
+// What the bytes of a save mean. Only claims use this, and it shares no code with the loader in
+// saves.stet. A line here includes its line ending.
+
+pub spec fn is_heading(line: [u8]) -> Bool { line.starts_with("script ") }
+
+// Only a save's last line can lack its LF.
+pub spec fn is_empty_line(line: [u8]) -> Bool {
+  line == "\n" or line == "\r\n" or line == "\r" or line == ""
+}
+
+// The index of the first line that isn't empty, if that line isn't a heading.
+pub spec fn stray_line(lines: [[u8]]) -> Int? {
+  first = lines.find_where(line => not is_empty_line(line)) else return none
+  if is_heading(lines[first]) { none } else { first }
+}
+
+pub spec fn heading_indexes(lines: [[u8]]) -> [Int] {
+  range_list(0, lines.size).filter(index => is_heading(lines[index]))
+}
+
+pub spec fn joined(lines: [[u8]]) -> [u8] { lines.flat_map(line => line) }
