@@ -37,6 +37,9 @@ fn print_scripts(scripts: [Saved]) -> u8 {
 
   claim if succeeds { io.write_stdout.calls.size == scripts.size }
 
+  // It fails if any output is lost, and for no other reason.
+  claim fails == (io.write_stdout failed _)
+
   // There's a report for each script that's kept, and the exit code says whether there were any.
   claim if succeeds {
     report.calls.size == recovery.recover.calls.count(call => call.result?.problem is not none)
@@ -59,7 +62,39 @@ fn print_scripts(scripts: [Saved]) -> u8 {
   code
 }
 
+spec fn is_unreadable() -> Bool {
+  io.reader_or_stdin failed _ or io.Reader.read_all failed _ or saves.split failed _
+}
+
 fn main() -> u8 {
+  // The save is only read, and nothing is printed but its scripts, or the help.
+  claim never uses files except [files.read]
+  claim never uses Stdout except [print_scripts, cli.read, cli.report]
+
+  // What's read is the file that was named, or else standard input.
+  claim before io.reader_or_stdin(path) {
+    last cli.read<Options> returned options and identical(path, options.save?.path())
+  }
+
+  claim before io.Reader.read_all(reader, _) {
+    any io.reader_or_stdin returned opened { identical(reader, opened) }
+  }
+
+  // All the scripts of the bytes that were read are printed, and only once.
+  claim before print_scripts(scripts) {
+    last io.Reader.read_all returned bytes and saves.split(bytes) == scripts
+  }
+
+  claim print_scripts.calls.size <= 1
+
+  // Only a bad command line, a failed read or a refused save keeps that from happening.
+  claim print_scripts called or cli.read failed _ or is_unreadable()
+
+  // The exit code says how it went.
+  claim every print_scripts returned code { result == code }
+  claim if print_scripts failed _ { result == 3 }
+  claim if is_unreadable() { result == 2 }
+
   options = cli.read<Options>("unflatten") catch e { return cli.report(e) }
   path = if options.save is some(save) { save.path() } else { none }
   bytes = io.reader_or_stdin(path).read_all() catch e { return report(:unreadable, "{e}") }

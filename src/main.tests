@@ -37,6 +37,16 @@ test "scripts that can't be recovered stay in their places, and are reported" wi
   })
 }
 
+test "empty lines before the first script are skipped, and still counted" with scenarios {
+  with_tool(() => {
+    expect run_command("", input: "\n\r\n{tangled}{cat}") == CommandResult {
+      exit_code: 1,
+      stdout: "{tangled}{cat_blocks}",
+      stderr: "unflatten: line 3: \"Mouse\" is kept as steps: its jumps can't be nested, at step 1\n",
+    }
+  })
+}
+
 test "what isn't a save is refused" with scenarios {
   with_tool(() => {
     expect run_command("x")
