@@ -23,7 +23,15 @@ table Exit      | code: u8 {
 }
 
 fn report(exit: Exit, message: Str) -> u8 {
+  // The message is logged once, with its control characters escaped.
+  claim io.report.calls.size == 1
+  claim before io.report(_, line) { line == "unflatten: {system.unquoted_line(message)}" }
+
   io.report(exit.code, "unflatten: {system.unquoted_line(message)}")
+}
+
+spec fn kept_count() -> Int {
+  recovery.recover.calls.count(call => call.result?.problem is not none)
 }
 
 // Prints the scripts in order, reports each one that's kept as steps, and returns the exit code.
@@ -40,17 +48,27 @@ fn print_scripts(scripts: [Saved]) -> u8 {
   // It fails if any output is lost, and for no other reason.
   claim fails == (io.write_stdout failed _)
 
-  // There's a report for each script that's kept, and the exit code says whether there were any.
-  claim if succeeds {
-    report.calls.size == recovery.recover.calls.count(call => call.result?.problem is not none)
+  // Each report is the first about the script that was just kept, and has its line, name and
+  // reason.
+  claim before report(_, message) {
+    last recovery.recover(script) returned outcome
+      and outcome.problem is some(problem)
+      and report.calls.size + 1 == kept_count()
+      and message
+        == "line {script.line_number}: \"{script.name()}\" is kept as steps: "
+          + problem.explanation()
   }
 
+  // There's a report for each script that's kept, and the exit code says whether there were any.
+  claim if succeeds { report.calls.size == kept_count() }
   claim if succeeds {
     result == if report called { 1 } else { 0 }
   }
 
   var code = Exit.all_recovered.code
   for script in scripts {
+    invariant report.calls.size == kept_count()
+
     outcome = recovery.recover(script)
     io.write_stdout(outcome.output)
     if outcome.problem is some(problem) {
@@ -67,9 +85,11 @@ spec fn is_unreadable() -> Bool {
 }
 
 fn main() -> u8 {
-  // The save is only read, and nothing is printed but its scripts, or the help.
+  // The save is only read. Nothing is printed but its scripts, reports and the command's usage.
   claim never uses files except [files.read]
-  claim never uses Stdout except [print_scripts, cli.read, cli.report]
+  claim never uses Stdout except [io.write_stdout, cli.read, cli.report]
+  claim never uses io.write_stdout except [print_scripts]
+  claim never uses Log except [report, cli.report]
 
   // What's read is the file that was named, or else standard input.
   claim before io.reader_or_stdin(path) {

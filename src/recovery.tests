@@ -63,3 +63,21 @@ test "a save that's cut off inside a character loses only its last script" {
     :damaged(Damaged { line_number: 4, damage: :not_utf8 }),
   )
 }
+
+fn reason(text: [u8]) -> Text? { recover(saved(text)).problem?.explanation() }
+
+test "each reason for keeping a script is put into its own words" {
+  expect reason(concat(["script a\n\n1 do ", [0xff]])) == "its text isn't UTF-8, on line 3"
+  expect reason("script a\rb\n") == "its name can't be read, on line 1"
+  expect reason("script a\n1 stop\n1 stop\n") == "a step is missing or out of order, on line 3"
+  expect reason("script a\n1 fly\n") == "a step can't be read, on line 2"
+  expect reason("script a\n1 jump 3\n") == "a step jumps past its end, on line 2"
+  expect reason("script a\n1 stop\n2 count 3\n") == "its jumps can't be nested, at step 2"
+  expect reason(nested_choices(1001)) == "its blocks are nested more than 1,000 deep"
+
+  OldModule.flatten.answer_next("")
+  expect reason(dance) == "the old module flattened its blocks to different steps"
+  with OldModule = BrokenModule {} {
+    expect reason(dance) == "the old module couldn't flatten its blocks: oops"
+  }
+}
