@@ -4,6 +4,7 @@ import glue
 import ./blocks
 import ./nesting { Tangled }
 import ./old_module { OldModule }
+import ./save_text { tidied }
 import ./saves { Damaged, Saved }
 
 // Why a script was kept as steps.
@@ -24,7 +25,7 @@ pub fn recover(saved: Saved) -> Outcome {
   // Otherwise the old module was given this very output, and gave back the saved script.
   claim if result.problem is none {
     any OldModule.flatten(outline) returned flattened {
-      outline.bytes == result.output and flattened == saved.as_written()
+      outline.bytes == result.output and flattened == tidied(saved.bytes.split_inclusive('\n'))
     }
   }
 

@@ -19,3 +19,16 @@ pub spec fn heading_indexes(lines: [[u8]]) -> [Int] {
 }
 
 pub spec fn joined(lines: [[u8]]) -> [u8] { lines.flat_map(line => line) }
+
+pub spec fn content(line: [u8]) -> [u8] {
+  if line.ends_with("\r\n") { return line[..line.size - 2] }
+  if line.ends_with("\n") or line.ends_with("\r") { line[..line.size - 1] } else { line }
+}
+
+// The lines that aren't empty, without their endings.
+pub spec fn contents(lines: [[u8]]) -> [[u8]] {
+  lines.filter(line => not is_empty_line(line)).map(line => content(line))
+}
+
+// The same lines, with every ending made an LF and the empty ones left out.
+pub spec fn tidied(lines: [[u8]]) -> [u8] { contents(lines).flat_map(text => text + "\n") }

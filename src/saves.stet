@@ -1,6 +1,8 @@
 // Reads a save, in place of the old module's `load`. Each script is loaded by itself, so that a
 // damaged one doesn't take the others with it.
-import ./save_text { heading_indexes, is_empty_line, is_heading, joined, stray_line }
+import ./save_text {
+  contents, heading_indexes, is_empty_line, is_heading, joined, stray_line, tidied,
+}
 import ./steps { Label, Step }
 
 const heading = "script "
@@ -24,6 +26,7 @@ pub table Damage | message: Str {
 pub data Damaged { line_number: Int, damage: Damage }
 
 fn without_line_end(line: [u8]) -> [u8] {
+  claim result == save_text.content(line)
   claim result.is_empty() == is_empty_line(line)
 
   content = line.strip_suffix("\n") else line
@@ -91,6 +94,10 @@ pub fn split(save: [u8]) -> List<Saved> {
 
 // Returns the lines that aren't empty, each with its number in the save.
 fn Saved.lines(self) -> List<(Int, Str)> {
+  spec saved_lines = @bytes.split_inclusive('\n')
+  claim succeeds == contents(saved_lines).all(text => is_utf8(text))
+  claim if succeeds { result.map(line => line.1.bytes) == contents(saved_lines) }
+
   var lines = List<(Int, Str)>()
   for index, line in @bytes.split_inclusive('\n') {
     line_number = @line_number + index
@@ -102,10 +109,24 @@ fn Saved.lines(self) -> List<(Int, Str)> {
 }
 
 // Returns the script as the old module writes it, which is with no CR and no empty lines.
-pub fn Saved.as_written(self) -> Text { @lines().map(((_, line)) => "{line}\n").join("") }
+pub fn Saved.as_written(self) -> Text {
+  claim succeeds == contents(@bytes.split_inclusive('\n')).all(text => is_utf8(text))
+  claim if succeeds { result == tidied(@bytes.split_inclusive('\n')) }
+
+  var text = ""
+  for (_, line) in @lines() { text.add("{line}\n") }
+  text
+}
 
 // Returns the name for a message, even if the script is damaged.
 pub fn Saved.name(self) -> Text {
+  // It's the rest of the heading, if that's UTF-8.
+  claim if @bytes.split_inclusive('\n').first() is some(line)
+      and is_heading(line)
+      and is_utf8(save_text.content(line)) {
+    "script " + result == save_text.content(line)
+  }
+
   without_line_end(@bytes.cut('\n').0).utf8_lossy().trim_prefix(heading)
 }
 

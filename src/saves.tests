@@ -75,3 +75,9 @@ test "only empty lines may come before the first script" {
     line_number: 2,
   }
 }
+
+test "the text that's checked differs from the save only in its line endings and empty lines" {
+  scripts = split("script  a \r\n\r\n1 do  b\t\n\n \n\r\r\n2 stop\r")
+  expect scripts[0].as_written() == "script  a \n1 do  b\t\n \n\r\n2 stop\n"
+  expect scripts[0].name() == " a "
+}
