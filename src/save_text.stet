@@ -1,5 +1,6 @@
 // What the bytes of a save mean. Only claims use this, and it shares no code with the loader in
 // saves.stet. A line here includes its line ending.
+import ./steps { Step }
 
 pub spec fn is_heading(line: [u8]) -> Bool { line.starts_with("script ") }
 
@@ -32,3 +33,18 @@ pub spec fn contents(lines: [[u8]]) -> [[u8]] {
 
 // The same lines, with every ending made an LF and the empty ones left out.
 pub spec fn tidied(lines: [[u8]]) -> [u8] { contents(lines).flat_map(text => text + "\n") }
+
+// How the old module writes a step, after its number.
+pub spec fn spelled(step: Step) -> [u8] {
+  match step {
+    :action(action) => "do ".bytes + action.bytes
+    :stop => "stop".bytes
+    :count(times) => "count ".bytes + times.bytes
+    :jump(to) => jump_to(to)
+    :jump_if(condition, to) => jump_to(to) + " if " + condition.bytes
+    :jump_unless(condition, to) => jump_to(to) + " unless " + condition.bytes
+    :jump_when_counted(to) => jump_to(to) + " when counted"
+  }
+}
+
+spec fn jump_to(index: Int) -> [u8] { "jump ".bytes + signed_decimal(index + 1) }

@@ -1,4 +1,7 @@
 // The steps of a flattened script, and how a save spells each one.
+part proofs/steps
+
+import ./save_text { spelled }
 
 // What a child typed into a block: an action, a condition or a number of times. It's never
 // interpreted, only carried along.
@@ -29,6 +32,12 @@ pub fn Step.target(self) -> Size? {
 
 // Reads what follows a step's number, such as "jump 7 unless touching edge".
 pub fn parse(text: Str) -> Step? {
+  // It reads what the old module writes, and nothing else. The largest Size has no step number.
+  claim if result is some(step) { text == spelled(step) }
+  claim every step: Step {
+    if text == spelled(step) and step.target() != 1 << 56 { result == step }
+  }
+
   match text.cut(' ') {
     ("stop", none) => :stop
     ("do", some(action)) => :action(try Label.of(action))
@@ -39,7 +48,20 @@ pub fn parse(text: Str) -> Step? {
 }
 
 fn parse_jump(text: Str) -> Step? {
+  claim if result is some(step) { "jump " + text == spelled(step) }
+  claim every step: Step {
+    if "jump " + text == spelled(step) and step.target() != 1 << 56 { result == step }
+  }
+
   (digits, test) = text.cut(' ')
+  proof one_decimal(digits)
+  proof cut_is(text, ' ')
+  prove every step: Step {
+    if "jump " + text == spelled(step) { is_cut_as(step, digits, test) }
+  } by {
+    jump_is_cut(step, text)
+  }
+
   if digits.starts_with("0") { return none }  // The old module wouldn't write it back that way.
   number = try Size.of(try digits.parse_digits(10))
   to = try Size.of(number - 1)
