@@ -48,3 +48,13 @@ pub spec fn spelled(step: Step) -> [u8] {
 }
 
 spec fn jump_to(index: Int) -> [u8] { "jump ".bytes + signed_decimal(index + 1) }
+
+// Says whether these are the lines that the old module writes for a script that it can load.
+pub spec fn spell_out(texts: [[u8]], name: [u8], steps: [Step]) -> Bool {
+  texts.size == 1 + steps.size
+    and texts[0] == "script ".bytes + name
+    and every index, step in steps {
+      texts[index + 1] == signed_decimal(index + 1) + " " + spelled(step)
+        and (step.target() else 0) <= steps.size
+    }
+}

@@ -1,14 +1,17 @@
 // Reads a save, in place of the old module's `load`. Each script is loaded by itself, so that a
 // damaged one doesn't take the others with it.
+part proofs/saves
+
 import ./save_text {
-  contents, heading_indexes, is_empty_line, is_heading, joined, stray_line, tidied,
+  content, contents, spell_out, spelled, heading_indexes, is_empty_line, is_heading, joined,
+  stray_line, tidied,
 }
 import ./steps { Label, Step }
 
 const heading = "script "
 
 // One script's part of a save, byte for byte, from its heading up to the next one.
-pub data Saved { line_number: Int, bytes: List<u8> }
+pub data Saved { line_number: Int, bytes: List<u8> } where bytes.starts_with(heading)
 
 pub data Script { name: Label, steps: List<Step> }
 
@@ -26,7 +29,7 @@ pub table Damage | message: Str {
 pub data Damaged { line_number: Int, damage: Damage }
 
 fn without_line_end(line: [u8]) -> [u8] {
-  claim result == save_text.content(line)
+  claim result == content(line)
   claim result.is_empty() == is_empty_line(line)
 
   content = line.strip_suffix("\n") else line
@@ -123,19 +126,56 @@ pub fn Saved.name(self) -> Text {
   // It's the rest of the heading, if that's UTF-8.
   claim if @bytes.split_inclusive('\n').first() is some(line)
       and is_heading(line)
-      and is_utf8(save_text.content(line)) {
-    "script " + result == save_text.content(line)
+      and is_utf8(content(line)) {
+    "script " + result == content(line)
   }
 
   without_line_end(@bytes.cut('\n').0).utf8_lossy().trim_prefix(heading)
 }
 
+pub spec fn Saved.holds(self, script: Script) -> Bool {
+  spell_out(contents(@bytes.split_inclusive('\n')), script.name, script.steps)
+}
+
 pub fn Saved.load(self) -> Script {
+  // What's loaded is what the bytes spell out, and whatever they spell out is loaded.
+  claim if succeeds { @holds(result) }
+  claim every script: Script {
+    if @holds(script) { succeeds and result == script }
+  }
+
+  spec saved_lines = @bytes.split_inclusive('\n')
+  spec texts = contents(saved_lines)
+  prove saved_lines.size > 0 and is_heading(saved_lines[0])
+  prove texts.size > 0 and texts[0] == content(saved_lines[0])
+  prove every script: Script {
+    if @holds(script) { texts.all(text => is_utf8(text)) }
+  } by {
+    script_is_utf8(texts, script)
+  }
+
   lines = @lines()
-  name = Label.of(@name()) else fail Damaged { line_number: @line_number, damage: :bad_name }
+  written_name = @name()
+  prove is_utf8(texts[0]) and "script " + written_name == texts[0]
+  prove every script: Script {
+    if @holds(script) { script.name == written_name }
+  }
+
+  name = Label.of(written_name) else fail Damaged { line_number: @line_number, damage: :bad_name }
   step_lines = lines[1..]
   var loaded = List<Step>()
   for index, (line_number, line) in step_lines {
+    invariant loaded.size == index
+    invariant every at, step in loaded {
+      texts[at + 1] == signed_decimal(at + 1) + " " + spelled(step)
+        and (step.target() else 0) <= step_lines.size
+    }
+
+    invariant every script: Script {
+      if @holds(script) { loaded == script.steps[..index] }
+    }
+
+    prove line == texts[index + 1]
     text = line.strip_prefix("{index + 1} ") else fail Damaged { line_number, damage: :bad_number }
     step = steps.parse(text) else fail Damaged { line_number, damage: :bad_step }
     if step.target() is some(to) and to > step_lines.size {
