@@ -14,6 +14,10 @@ import ./flattening {
   Loop, actions_in_block, actions_in_blocks, actions_in_steps, are_laid_out, block_size,
   flattens_to, is_laid_out, step_count,
 }
+import ./proofs/choices {
+  closes_loop, is_nestable, is_safe_start, is_sealed, seems_to_have_else, starts_with_marked_block,
+}
+import ./proofs/nestable { are_blocks, first_end, is_marked_block }
 import ./steps { Step }
 
 // The old module recurses once for each level, and Python stops it short of 1,000, so it never
@@ -30,6 +34,16 @@ type Flat {
   last_jump_back_to: Map<Size, Size>,
 }
   claim every to, at in @last_jump_back_to { to <= at < @steps.size and @steps[at] == :jump(to) }
+  claim every to, at in @last_unless_to {
+    @steps.get(at) is some(:jump_unless(_, target)) and target == to
+  }
+  claim every at, step in @steps {
+    match step {
+      :jump(to) if to <= at => @last_jump_back_to.get(to) is some(last) and at <= last
+      :jump_unless(_, to) => @last_unless_to.get(to) is some(last) and at <= last
+      else => true
+    }
+  }
 
 fn Flat.new(steps: [Step]) -> Flat {
   claim result.steps == steps
@@ -50,6 +64,17 @@ pub fn nest(steps: [Step]) -> List<Block> {
   // No action is lost, repeated or moved, even one that can never run.
   claim if succeeds { actions_in_blocks(result) == actions_in_steps(steps) }
 
+  // Steps that any blocks flatten to are never tangled.
+  claim every built: List<Block> {
+    if flattens_to(built, steps) { never fails Tangled { .. } }
+  }
+
+  prove every built: List<Block> {
+    if flattens_to(built, steps) { is_nestable(steps, 0, steps.size, none) }
+  } by {
+    nestable.blocks_are_nestable(built, steps, 0, none)
+  }
+
   Flat(steps).blocks_in(0, steps.size, none)
 }
 
@@ -64,9 +89,12 @@ fn Flat.blocks_in(self, start: Size, end: Size, inside: Loop?) -> List<Block> {
     actions_in_blocks(result) == actions_in_steps(@steps[start..end])
   }
 
+  claim if is_nestable(@steps, start, end, inside) { never fails Tangled { .. } }
+
   var blocks = List<Block>(), at = start
   while at < end {
     invariant at <= end and step_count(blocks) == at - start
+    invariant if is_nestable(@steps, start, end, inside) { is_nestable(@steps, at, end, inside) }
 
     (block, after) = @block_at(at, end, inside)
     blocks.push(block)
@@ -85,15 +113,30 @@ fn Flat.block_at(self, at: Size, end: Size, inside: Loop?) -> (Block, Size) {
     actions_in_block(result.0) == actions_in_steps(@steps[at..result.1])
   }
 
+  // If the range can be nested at all, so can what's left of it after the block that's chosen.
+  spec can_nest = is_nestable(@steps, at, end, inside)
+  claim if can_nest { never fails Tangled { .. } }
+  claim if can_nest and succeeds { are_blocks(@steps, result.1, end, inside) }
+
   if @forever_exit(at, end, inside) is some(exit) {
+    prove if can_nest { is_nestable(@steps, at, exit - 1, Loop { top: at, exit }) } by {
+      choices.stays_sealed(@steps, at, exit, end, inside)
+    }
+
     if exit > end { fail Tangled { at: exit - 1 } }  // It jumps back into a block that has ended.
     return (:forever(@blocks_in(at, exit - 1, Loop { top: at, exit })), exit)
   }
 
+  spec marked_end = choices.marked_end(@steps, at, end, inside)
+  proof if can_nest { choices.stays_sealed(@steps, at, marked_end, end, inside) }
   match @steps[at] {
     :action(action) => (:action(action), at + 1)
     :stop => (:stop, at + 1)
     :jump_unless(condition, to) if at < to <= end => {
+      proof if can_nest {
+        choices.else_is_certain(@steps, at, to, marked_end, end, inside)
+      }
+
       if @else_end(at, to, end) is some(after) {
         body = @blocks_in(at + 1, to - 1, inside)
         (:if_else(condition, body, @blocks_in(to, after, inside)), after)
@@ -123,6 +166,14 @@ fn Flat.is_loop(self, top: Size, exit: Size, end: Size) -> Bool {
 
 // Returns where the else ends, if the `jump_unless` at `at`, which goes to `to`, has one.
 fn Flat.else_end(self, at: Size, to: Size, end: Size) -> Size? {
+  claim if at < to <= end <= @steps.size
+      and @steps[at] is :jump_unless(_, target)
+      and target == to {
+    (result is not none) == seems_to_have_else(@steps, at, to, end)
+  }
+
+  claim if result is some(after) { @steps[to - 1] == :jump(after) and to <= after <= end }
+
   // If an inner choice ends at `to` as well, the step before `to` belongs to that one.
   if @last_unless_to.get(to) != at { return none }
   if @steps[to - 1] is :jump(after) and to <= after <= end { after } else { none }
@@ -131,7 +182,18 @@ fn Flat.else_end(self, at: Size, to: Size, end: Size) -> Size? {
 // Returns the exit of the forever loop that starts at `at`, if one does. No step marks such a
 // loop's start, so it shows only in the jumps back to it.
 fn Flat.forever_exit(self, at: Size, end: Size, inside: Loop?) -> Size? {
-  if inside?.top == at { return @inner_forever_exit(at, end) }
+  spec can_nest = at < end and is_nestable(@steps, at, end, inside)
+  claim if can_nest { is_safe_start(@steps, at, end, inside, result) }
+
+  if inside is some(around) and around.top == at {
+    found = @inner_forever_exit(at, end)
+    proof if can_nest { choices.inner_forever_is_safe(@steps, end, around, found) }
+    return found
+  }
+
+  proof if can_nest {
+    choices.last_jump_back_ends_loop(@steps, at, first_end(@steps, at, end, inside), end, inside)
+  }
 
   exit = (try @last_jump_back_to.get(at)) + 1
   is_until = @steps[at] is :jump_if(_, to) and to == exit
@@ -144,9 +206,28 @@ fn Flat.forever_exit(self, at: Size, end: Size, inside: Loop?) -> Size? {
 // rest of the script, and there's no need to backtrack. Returns the outermost such loop's exit.
 fn Flat.inner_forever_exit(self, top: Size, end: Size) -> Size? {
   claim if result is some(exit) { top < exit <= end and @steps[exit - 1] == :jump(top) }
+  claim if result is some(exit) { closes_loop(@steps, top, exit) }
+  claim every exit in (result else top) + 1..=end { not closes_loop(@steps, top, exit) }
 
   var exit: Size? = none, furthest_jump = top, furthest_test = top
   for at in top..end {
+    invariant furthest_jump >= top and furthest_test >= top
+    invariant every i in top..at {
+      if @steps[i] is :jump(to) {
+        to <= furthest_jump
+      } else {
+        (@steps[i].target() else 0) <= furthest_test
+      }
+    }
+
+    invariant furthest_jump == top or any i in top..at { @steps[i] == :jump(furthest_jump) }
+    invariant furthest_test == top or any i in top..at {
+      @steps[i] is not :jump(_) and @steps[i].target() == furthest_test
+    }
+
+    invariant if exit is some(found) { found <= at and closes_loop(@steps, top, found) }
+    invariant every later in (exit else top) + 1..=at { not closes_loop(@steps, top, later) }
+
     step = @steps[at]
     to = step.target() else continue
     if step is not :jump(_) {
