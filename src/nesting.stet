@@ -57,7 +57,7 @@ fn Flat.new(steps: [Step]) -> Flat {
   Flat { steps, last_unless_to, last_jump_back_to }
 }
 
-pub fn nest(steps: [Step]) -> List<Block> {
+pub fn nest(steps: [Step]) -> List<Block> fails Tangled | TooDeep {
   // What's recovered flattens back to exactly the same steps.
   claim if succeeds { flattens_to(result, steps) }
 
@@ -69,18 +69,24 @@ pub fn nest(steps: [Step]) -> List<Block> {
     if flattens_to(built, steps) { never fails Tangled { .. } }
   }
 
+  // The only other failure takes a long script, and the search always ends.
+  claim if steps.size <= 1000 { never fails TooDeep {} }
+  claim terminates
+
   prove every built: List<Block> {
     if flattens_to(built, steps) { is_nestable(steps, 0, steps.size, none) }
   } by {
     nestable.blocks_are_nestable(built, steps, 0, none)
   }
 
-  Flat(steps).blocks_in(0, steps.size, none)
+  Flat(steps).blocks_in(0, steps.size, none, 0)
 }
 
-fn Flat.blocks_in(self, start: Size, end: Size, inside: Loop?) -> List<Block> {
-  max_depth max_nesting + 1
+// `depth` is the number of blocks around the range. It's counted here, and not by `max_depth`, so
+// that a proof can tell when the limit is reached.
+fn Flat.blocks_in(self, start: Size, end: Size, inside: Loop?, depth: Size) -> List<Block> {
   require start <= end <= @steps.size
+  decreases (end - start, 1)
   claim if succeeds {
     step_count(result) == end - start and are_laid_out(result, @steps, start, inside)
   }
@@ -90,13 +96,16 @@ fn Flat.blocks_in(self, start: Size, end: Size, inside: Loop?) -> List<Block> {
   }
 
   claim if is_nestable(@steps, start, end, inside) { never fails Tangled { .. } }
+  claim if depth + end - start <= max_nesting { never fails TooDeep {} }
 
+  if depth > max_nesting { fail TooDeep {} }
   var blocks = List<Block>(), at = start
   while at < end {
+    decreases end - at
     invariant at <= end and step_count(blocks) == at - start
     invariant if is_nestable(@steps, start, end, inside) { is_nestable(@steps, at, end, inside) }
 
-    (block, after) = @block_at(at, end, inside)
+    (block, after) = @block_at(at, end, inside, depth)
     blocks.push(block)
     at = after
   }
@@ -105,13 +114,16 @@ fn Flat.blocks_in(self, start: Size, end: Size, inside: Loop?) -> List<Block> {
 }
 
 // Returns the block that starts at `at` and fits before `end`, and the index after it.
-fn Flat.block_at(self, at: Size, end: Size, inside: Loop?) -> (Block, Size) {
-  require at < end <= @steps.size
+fn Flat.block_at(self, at: Size, end: Size, inside: Loop?, depth: Size) -> (Block, Size) {
+  require at < end <= @steps.size and depth <= max_nesting
+  decreases (end - at, 0)
   claim if succeeds { result.1 == at + block_size(result.0) and result.1 <= end }
   claim if succeeds { is_laid_out(result.0, @steps, at, inside) }
   claim if succeeds {
     actions_in_block(result.0) == actions_in_steps(@steps[at..result.1])
   }
+
+  claim if depth + end - at <= max_nesting { never fails TooDeep {} }
 
   // If the range can be nested at all, so can what's left of it after the block that's chosen.
   spec can_nest = is_nestable(@steps, at, end, inside)
@@ -124,7 +136,7 @@ fn Flat.block_at(self, at: Size, end: Size, inside: Loop?) -> (Block, Size) {
     }
 
     if exit > end { fail Tangled { at: exit - 1 } }  // It jumps back into a block that has ended.
-    return (:forever(@blocks_in(at, exit - 1, Loop { top: at, exit })), exit)
+    return (:forever(@blocks_in(at, exit - 1, Loop { top: at, exit }, depth + 1)), exit)
   }
 
   spec marked_end = choices.marked_end(@steps, at, end, inside)
@@ -138,20 +150,20 @@ fn Flat.block_at(self, at: Size, end: Size, inside: Loop?) -> (Block, Size) {
       }
 
       if @else_end(at, to, end) is some(after) {
-        body = @blocks_in(at + 1, to - 1, inside)
-        (:if_else(condition, body, @blocks_in(to, after, inside)), after)
+        body = @blocks_in(at + 1, to - 1, inside, depth + 1)
+        (:if_else(condition, body, @blocks_in(to, after, inside, depth + 1)), after)
       } else {
-        (:if_then(condition, @blocks_in(at + 1, to, inside)), to)
+        (:if_then(condition, @blocks_in(at + 1, to, inside, depth + 1)), to)
       }
     }
     :jump_if(condition, exit) if @is_loop(at, exit, end) => {
-      (:until(condition, @blocks_in(at + 1, exit - 1, Loop { top: at, exit })), exit)
+      (:until(condition, @blocks_in(at + 1, exit - 1, Loop { top: at, exit }, depth + 1)), exit)
     }
     :count(times) => {
       top = at + 1
       some(:jump_when_counted(exit)) = @steps.get(top) else fail Tangled { at }
       if not @is_loop(top, exit, end) { fail Tangled { at: top } }
-      (:repeat(times, @blocks_in(top + 1, exit - 1, Loop { top, exit })), exit)
+      (:repeat(times, @blocks_in(top + 1, exit - 1, Loop { top, exit }, depth + 1)), exit)
     }
     :jump(to) if inside?.exit == to => (:leave_loop, at + 1)
     :jump(to) if inside?.top == to => (:next_turn, at + 1)

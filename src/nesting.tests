@@ -79,3 +79,38 @@ test "a jump into a loop, and loops that overlap, are tangled" {
   expect nest([:stop, :stop, :jump(0), :jump(1)]) fails Tangled { at: 3 }
   expect nest([:jump_unless("x", 2), :stop, :jump(1)]) fails Tangled { at: 2 }
 }
+
+// Each kind of block counts as one level. A forever loop is told from the one around it by its
+// exit.
+fn wrapped(kind: Int, depth: Int) -> List<Block> {
+  var blocks: List<Block> = [a]
+  for _ in 0..depth {
+    blocks = [
+      match kind {
+        0 => :if_then("x", blocks)
+        1 => :if_else("x", blocks, [])
+        2 => :if_else("x", [], blocks)
+        3 => :repeat("3", blocks)
+        4 => :until("x", blocks)
+        else => :forever(blocks + [:leave_loop])
+      },
+    ]
+  }
+
+  blocks
+}
+
+test "every kind of block can be nested 1,000 deep, and no deeper" {
+  kind = each(0..6)
+  expect_recovered(wrapped(kind, 1000))
+  expect nest(old_flatten(wrapped(kind, 1001))) fails TooDeep {}
+}
+
+// NOTES.md has an open question about this.
+test "an else that ends in a next turn may come back as a loop, which counts toward the depth" {
+  choice: Block = :if_else("x", [a], [:next_turn])
+  loop_body: Block = :if_then("x", [a, :leave_loop])
+  expect nest(old_flatten([:forever([choice, choice])]))
+    == [:forever([:forever([:forever([loop_body]), loop_body])])]
+  expect nest(old_flatten([:forever(List.filled(1000, choice))])) fails TooDeep {}
+}
