@@ -1,11 +1,12 @@
 // Decides what's printed for each script: blocks that the old module has checked, or the script
 // as it was saved.
 import glue
-import ./blocks
+import ./blocks { Block }
+import ./flattening { actions_in_blocks, actions_in_steps, flattens_to }
 import ./nesting { Tangled }
 import ./old_module { OldModule }
 import ./save_text { tidied }
-import ./saves { Damaged, Saved }
+import ./saves { Damaged, Saved, Script }
 
 // Why a script was kept as steps.
 pub type Problem =
@@ -26,6 +27,43 @@ pub fn recover(saved: Saved) -> Outcome {
   claim if result.problem is none {
     any OldModule.flatten(outline) returned flattened {
       outline.bytes == result.output and flattened == tidied(saved.bytes.split_inclusive('\n'))
+    }
+  }
+
+  // That output is the outline of blocks that have the very steps and actions that were saved.
+  claim if result.problem is none {
+    any blocks.outline(name, nested) returned outline {
+      outline.bytes == result.output
+        and saved.load() returns script
+        and name == script.name
+        and flattens_to(nested, script.steps)
+        and actions_in_blocks(nested) == actions_in_steps(script.steps)
+    }
+  }
+
+  // The reason that's given for keeping a script is what really went wrong with it.
+  claim if result.problem is some(:damaged(damaged)) { saved.load() fails damaged }
+  claim if result.problem is some(:tangled(tangled)) {
+    nesting.nest(saved.load().steps) fails Tangled { at: tangled.at }
+  }
+
+  claim if result.problem is some(:too_deep) { nesting.nest(saved.load().steps) fails TooDeep {} }
+  claim if result.problem is some(:different_steps) {
+    any OldModule.flatten(_) returned flattened {
+      flattened != tidied(saved.bytes.split_inclusive('\n'))
+    }
+  }
+
+  claim if result.problem is some(:old_module_failed(error)) { OldModule.flatten failed error }
+
+  // A script that was built from blocks is never called damaged or tangled, nor too deep if it has
+  // at most 1,000 steps.
+  claim every script: Script {
+    every built: List<Block> {
+      if saved.holds(script) and flattens_to(built, script.steps) {
+        result.problem is not some(:damaged(_) | :tangled(_))
+          and (script.steps.size > 1000 or result.problem is not some(:too_deep))
+      }
     }
   }
 
