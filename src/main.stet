@@ -2,6 +2,8 @@
 //
 // Prints each script in an early save as nested blocks, or as it was saved if it can't be
 // recovered.
+must only panic explicitly
+
 import cli
 import io
 import system

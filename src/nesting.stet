@@ -173,14 +173,15 @@ fn Flat.block_at(self, at: Size, end: Size, inside: Loop?, depth: Size) -> (Bloc
 
 // Says whether the test at `top` has a loop that jumps back to it, and that fits before `end`.
 fn Flat.is_loop(self, top: Size, exit: Size, end: Size) -> Bool {
+  require end <= @steps.size
+
   top + 1 < exit <= end and @steps[exit - 1] == :jump(top)
 }
 
 // Returns where the else ends, if the `jump_unless` at `at`, which goes to `to`, has one.
 fn Flat.else_end(self, at: Size, to: Size, end: Size) -> Size? {
-  claim if at < to <= end <= @steps.size
-      and @steps[at] is :jump_unless(_, target)
-      and target == to {
+  require at < to <= end <= @steps.size
+  claim if @steps[at] is :jump_unless(_, target) and target == to {
     (result is not none) == seems_to_have_else(@steps, at, to, end)
   }
 
@@ -194,7 +195,8 @@ fn Flat.else_end(self, at: Size, to: Size, end: Size) -> Size? {
 // Returns the exit of the forever loop that starts at `at`, if one does. No step marks such a
 // loop's start, so it shows only in the jumps back to it.
 fn Flat.forever_exit(self, at: Size, end: Size, inside: Loop?) -> Size? {
-  spec can_nest = at < end and is_nestable(@steps, at, end, inside)
+  spec can_nest = is_nestable(@steps, at, end, inside)
+  require at < end <= @steps.size
   claim if can_nest { is_safe_start(@steps, at, end, inside, result) }
 
   if inside is some(around) and around.top == at {
@@ -217,6 +219,7 @@ fn Flat.forever_exit(self, at: Size, end: Size, inside: Loop?) -> Size? {
 // nothing else reaches past it. Those steps then stand by themselves, so the choice can't spoil the
 // rest of the script, and there's no need to backtrack. Returns the outermost such loop's exit.
 fn Flat.inner_forever_exit(self, top: Size, end: Size) -> Size? {
+  require end <= @steps.size
   claim if result is some(exit) { top < exit <= end and @steps[exit - 1] == :jump(top) }
   claim if result is some(exit) { closes_loop(@steps, top, exit) }
   claim every exit in (result else top) + 1..=end { not closes_loop(@steps, top, exit) }

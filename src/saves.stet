@@ -11,7 +11,7 @@ import ./steps { Label, Step }
 const heading = "script "
 
 // One script's part of a save, byte for byte, from its heading up to the next one.
-pub data Saved { line_number: Int, bytes: List<u8> } where bytes.starts_with(heading)
+pub data Saved { line_number: Size, bytes: List<u8> } where bytes.starts_with(heading)
 
 pub data Script { name: Label, steps: List<Step> }
 
