@@ -1,6 +1,7 @@
 // Decides what's printed for each script: blocks that the old module has checked, or the script
 // as it was saved.
 import glue
+import tasks
 import ./blocks { Block }
 import ./flattening { actions_in_blocks, actions_in_steps, flattens_to }
 import ./nesting { Tangled }
@@ -15,6 +16,7 @@ pub type Problem =
   | too_deep
   | different_steps
   | old_module_failed(glue.LibraryError)
+  | old_module_crashed
 
 // What to print for a script. It has a problem if it was kept as steps.
 pub data Outcome { output: List<u8>, problem: Problem? }
@@ -84,10 +86,20 @@ fn checked_outline(saved: Saved) -> Text {
   // loading and the printing.
   outline = blocks.outline(script.name, nested)
   original = saved.as_written() catch damaged { fail Problem.damaged(damaged) }
-  flattened = OldModule.flatten(outline) catch e { fail Problem.old_module_failed(e) }
-  if flattened != original { fail Problem.different_steps }
+  if flatten_in_python(outline) != original { fail Problem.different_steps }
 
   outline
+}
+
+// If Python dies, as it may when it runs out of memory, the call panics. That mustn't lose this
+// script or the later ones, whose calls start a new Python.
+fn flatten_in_python(outline: Str) -> Text {
+  tasks.isolated(() => OldModule.flatten(outline)) catch e {
+    fail match e {
+      glue.LibraryError(error) => Problem.old_module_failed(error)
+      tasks.StopReport(_) => Problem.old_module_crashed
+    }
+  }
 }
 
 pub fn Problem.explanation(self) -> Text {
@@ -97,5 +109,6 @@ pub fn Problem.explanation(self) -> Text {
     :too_deep => "its blocks are nested more than {nesting.max_nesting.with_commas()} deep"
     :different_steps => "the old module flattened its blocks to different steps"
     :old_module_failed(e) => "the old module couldn't flatten its blocks: {e.message}"
+    :old_module_crashed => "the old module crashed while it flattened its blocks"
   }
 }

@@ -1,3 +1,5 @@
+import sim
+
 fn saved(text: [u8]) -> Saved { Saved { line_number: 1, bytes: text } }
 
 fn kept(text: [u8], problem: Problem) -> Outcome { Outcome { output: text, problem } }
@@ -32,6 +34,29 @@ BrokenModule is OldModule {
 test "a script is kept if the old module fails" with OldModule = BrokenModule {} {
   expect recover(saved(dance))
     == kept(dance, :old_module_failed(glue.LibraryError { message: "oops" }))
+}
+
+type CrashingModule {}
+
+CrashingModule is OldModule {
+  fn flatten(self, outline: Str) -> Text {
+    if outline.starts_with("script Cat") { panic("Python ran out of memory") }
+    OldModule.flatten(outline)
+  }
+
+  forward load
+}
+
+test "a script is kept if Python dies, and the next is still recovered"
+    with OldModule = CrashingModule {} {
+  sim.allow_panics(1)
+  outcomes = saves.split("{dance}\nscript Dog\n1 stop\n").map(script => recover(script))
+  expect outcomes == [
+    kept("{dance}\n", :old_module_crashed),
+    Outcome { output: "script Dog\n  stop\n".bytes, problem: none },
+  ]
+  expect outcomes[0].problem?.explanation()
+    == "the old module crashed while it flattened its blocks"
 }
 
 test "a tangled or damaged script is kept byte for byte" {
