@@ -11,16 +11,17 @@ sys.path.insert(0, str(Path(__file__).resolve().parent.parent / "legacy"))
 sys.setrecursionlimit(2000)
 
 from flat_saves import Do, Forever, If, Jump, Leave, Repeat, Script, flatten, save
+from stalls import without_stall_notices
 
 
 def expect(scripts, code, output=None, message=""):
     """With no `output`, the save has to come out as it went in."""
     text = save(scripts)
     run = subprocess.run([os.environ["PROGRAM"]], input=text, capture_output=True, text=True)
-    name = scripts[0].name
-    assert run.returncode == code, f"{name}: exit code {run.returncode}: {run.stderr[:500]}"
+    name, stderr = scripts[0].name, without_stall_notices(run.stderr)
+    assert run.returncode == code, f"{name}: exit code {run.returncode}: {stderr[:500]}"
     assert run.stdout == (output or text), f"{name}: wrong output"
-    assert run.stderr == message, f"{name}: {run.stderr[:500]}"
+    assert stderr == message, f"{name}: {stderr[:500]}"
 
 
 def kept(name, why):

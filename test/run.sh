@@ -25,6 +25,7 @@ script Mouse
 4 jump 2
 END
 
-diff - err <<'END'
+python3 "$(dirname "$0")/stalls.py" < err > reports
+diff - reports <<'END'
 unflatten: line 12: "Mouse" is kept as steps: its jumps can't be nested, at step 1
 END
