@@ -68,7 +68,8 @@ fn print_scripts(scripts: [Saved]) -> u8 {
   }
 
   var code = Exit.all_recovered.code
-  for script in scripts {
+  for index, script in scripts {
+    invariant io.write_stdout.calls.size == index
     invariant report.calls.size == kept_count()
 
     outcome = recovery.recover(script)

@@ -241,6 +241,8 @@ fn Flat.inner_forever_exit(self, top: Size, end: Size) -> Size? {
     }
 
     invariant if exit is some(found) { found <= at and closes_loop(@steps, top, found) }
+
+    // No loop has been passed over.
     invariant every later in (exit else top) + 1..=at { not closes_loop(@steps, top, later) }
 
     step = @steps[at]

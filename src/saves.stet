@@ -113,11 +113,17 @@ fn Saved.lines(self) -> List<(Int, Str)> {
 
 // Returns the script as the old module writes it, which is with no CR and no empty lines.
 pub fn Saved.as_written(self) -> Text {
-  claim succeeds == contents(@bytes.split_inclusive('\n')).all(text => is_utf8(text))
+  spec texts = contents(@bytes.split_inclusive('\n'))
+  claim succeeds == texts.all(text => is_utf8(text))
   claim if succeeds { result == tidied(@bytes.split_inclusive('\n')) }
 
   var text = ""
-  for (_, line) in @lines() { text.add("{line}\n") }
+  for index, (_, line) in @lines() {
+    invariant text == texts[..index].flat_map(each => each + "\n")
+
+    text.add("{line}\n")
+  }
+
   text
 }
 
@@ -133,6 +139,8 @@ pub fn Saved.name(self) -> Text {
   without_line_end(@bytes.cut('\n').0).utf8_lossy().trim_prefix(heading)
 }
 
+// Says whether the bytes are this script as the old module writes it, apart from line endings and
+// empty lines.
 pub spec fn Saved.holds(self, script: Script) -> Bool {
   spell_out(contents(@bytes.split_inclusive('\n')), script.name, script.steps)
 }
@@ -156,7 +164,6 @@ pub fn Saved.load(self) -> Script {
 
   lines = @lines()
   written_name = @name()
-  prove is_utf8(texts[0]) and "script " + written_name == texts[0]
   prove every script: Script {
     if @holds(script) { script.name == written_name }
   }
@@ -166,16 +173,10 @@ pub fn Saved.load(self) -> Script {
   var loaded = List<Step>()
   for index, (line_number, line) in step_lines {
     invariant loaded.size == index
-    invariant every at, step in loaded {
-      texts[at + 1] == signed_decimal(at + 1) + " " + spelled(step)
-        and (step.target() else 0) <= step_lines.size
-    }
-
     invariant every script: Script {
       if @holds(script) { loaded == script.steps[..index] }
     }
 
-    prove line == texts[index + 1]
     text = line.strip_prefix("{index + 1} ") else fail Damaged { line_number, damage: :bad_number }
     step = steps.parse(text) else fail Damaged { line_number, damage: :bad_step }
     if step.target() is some(to) and to > step_lines.size {

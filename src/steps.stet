@@ -55,7 +55,6 @@ fn parse_jump(text: Str) -> Step? {
 
   (digits, test) = text.cut(' ')
   proof one_decimal(digits)
-  proof cut_is(text, ' ')
   prove every step: Step {
     if "jump " + text == spelled(step) { is_cut_as(step, digits, test) }
   } by {

@@ -99,6 +99,7 @@ proof fn block_stays_within(steps: [Step], start: Int, end: Int, inside: Loop?) 
   }
 
   if is_forever(steps, start, end) {
+    // A loop's own top and exit are within its range.
     blocks_stay_within(steps, start, end - 1, Loop { top: start, exit: end })
     return
   }
@@ -110,6 +111,7 @@ proof fn block_stays_within(steps: [Step], start: Int, end: Int, inside: Loop?) 
       blocks_stay_within(steps, start + 1, to - 1, inside)
       blocks_stay_within(steps, to, end, inside)
     }
+    // The same goes for the other loops.
     :jump_if(_, _) => blocks_stay_within(steps, start + 1, end - 1, Loop { top: start, exit: end })
     :count(_) => blocks_stay_within(steps, start + 2, end - 1, Loop { top: start + 1, exit: end })
     else => {}
@@ -144,8 +146,6 @@ proof fn move_to_loop(steps: [Step], start: Int, end: Int, from: Loop, into: Loo
       move_to_loop(steps, to, after, from, into)
     }
   }
-
-  prove is_block(steps, start, after, into)
 }
 
 // An inner forever loop that's never left can be read as its body and a `next turn`. So the first
@@ -164,12 +164,7 @@ proof fn unwrap_forevers(steps: [Step], after: Int, end: Int, around: Loop, last
   if is_marked_block(steps, top, after, around) or after <= last { return }
   inner = Loop { top, exit: after }
   blocks_stay_within(steps, top, after - 1, inner)
-  prove stays_before(steps, top, after) and not closes_loop(steps, top, after)
   move_to_loop(steps, top, after - 1, inner, around)
-  prove is_marked_block(steps, after - 1, after, around)
-  prove is_block(steps, after - 1, after, around)
-  prove are_blocks(steps, after - 1, end, around)
-  prove top < after - 1
   first = first_end(steps, top, after - 1, around)
   ranges_join(steps, first, after - 1, end, around)
   unwrap_forevers(steps, first, end, around, last)
@@ -194,22 +189,18 @@ proof fn cut_at_next_turn(
 
   exit = inner.exit
   if after < exit {
-    one_block(steps, start, after, around)
+    // The first block ends before the cut, so it moves into the inner loop whole.
     move_to_loop(steps, start, after, around, inner)
     cut_at_next_turn(steps, after, first_end(steps, after, end, around), end, around, inner)
     ranges_join(steps, start, after, exit - 1, inner)
   } else if not is_marked_block(steps, start, after, around) {
     blocks_stay_within(steps, start, after - 1, Loop { top: start, exit: after })
-    prove start == inner.top and after == exit
   } else if steps[start] is :jump_unless(_, to) {
+    // No test reaches the cut, so the `next turn` is the end of this choice's else.
     prove to < exit and after == exit
     cut_at_next_turn(steps, to, first_end(steps, to, exit, around), exit, around, inner)
     move_to_loop(steps, start + 1, to - 1, around, inner)
     one_block(steps, to - 1, to, inner)
-    ranges_join(steps, start + 1, to - 1, to, inner)
-    prove is_block(steps, start, to, inner)
-  } else {
-    prove start + 1 == after == exit
   }
 }
 
@@ -329,10 +320,9 @@ pub proof fn else_is_certain(
       last_jump_skips_else(steps, start + 1, to, inside)
     }
 
+    // That jump would skip the else of an inner choice, which also goes to `to`.
     prove not seems_to_have_else(steps, start, to, end)
   } else {
-    stays_sealed(steps, start, to, after, inside)
     blocks_stay_within(steps, start + 1, to - 1, inside)
-    prove seems_to_have_else(steps, start, to, end)
   }
 }

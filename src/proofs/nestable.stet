@@ -79,8 +79,6 @@ pub spec fn first_end(steps: [Step], start: Int, end: Int, inside: Loop?) -> Int
 pub proof fn one_block(steps: [Step], start: Int, end: Int, inside: Loop?) {
   require is_block(steps, start, end, inside)
   claim are_blocks(steps, start, end, inside)
-
-  prove are_blocks(steps, end, end, inside)
 }
 
 pub proof fn ranges_join(steps: [Step], start: Int, middle: Int, end: Int, inside: Loop?) {
@@ -105,7 +103,6 @@ pub proof fn blocks_are_nestable(blocks: [Block], steps: [Step], start: Int, ins
     end = middle + block_size(last)
     blocks_are_nestable(earlier, steps, start, inside)
     block_is_nestable(last, steps, middle, inside)
-    one_block(steps, middle, end, inside)
     ranges_join(steps, start, middle, end, inside)
   }
 }
@@ -120,6 +117,7 @@ proof fn block_is_nestable(block: Block, steps: [Step], start: Int, inside: Loop
     :action(_) | :stop | :leave_loop | :next_turn => {}
     :if_then(_, body) => blocks_are_nestable(body, steps, start + 1, inside)
     :if_else(_, body, otherwise) => {
+      // Each branch is a range of its own, with the jump over the else between them.
       blocks_are_nestable(body, steps, start + 1, inside)
       blocks_are_nestable(otherwise, steps, start + 2 + step_count(body), inside)
     }

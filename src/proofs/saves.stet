@@ -10,16 +10,8 @@ proof fn step_is_utf8(step: Step) {
   match step {
     :action(action) => utf8_join("do ", action)
     :count(times) => utf8_join("count ", times)
-    :jump_if(condition, _) => {
-      utf8_join(jump, " if ")
-      utf8_join(jump + " if ", condition)
-    }
-    :jump_unless(condition, _) => {
-      utf8_join(jump, " unless ")
-      utf8_join(jump + " unless ", condition)
-    }
     :jump_when_counted(_) => utf8_join(jump, " when counted")
-    :stop | :jump(_) => {}
+    else => {}
   }
 }
 
@@ -27,15 +19,12 @@ proof fn line_is_utf8(number: Int, step: Step) {
   claim is_utf8(signed_decimal(number) + " " + spelled(step))
 
   step_is_utf8(step)
-  utf8_join(signed_decimal(number), " ")
-  utf8_join(signed_decimal(number) + " ", spelled(step))
 }
 
 proof fn script_is_utf8(texts: [[u8]], script: Script) {
   require spell_out(texts, script.name, script.steps)
   claim every text in texts { is_utf8(text) }
 
-  utf8_join("script ", script.name)
   prove every at in 1..texts.size { is_utf8(texts[at]) } by {
     line_is_utf8(at, script.steps[at - 1])
   }

@@ -21,32 +21,12 @@ proof fn jump_is_cut(step: Step, text: [u8]) {
   require "jump " + text == spelled(step)
   claim is_cut_as(step, text.cut(' ').0, text.cut(' ').1)
 
-  prove spelled(step)[0] == 'j'
-
   if step.target() is some(to) {
     digits = signed_decimal(to + 1)
     number_reads_back(to + 1, 0)
     prove not digits.has(' ') and digits[0] != '0'
-    match step {
-      :jump_if(condition, _) => {
-        prove text == digits + [' '] + ("if".bytes + [' '] + condition.bytes)
-        cut_join(digits, ' ', "if".bytes + [' '] + condition.bytes)
-        cut_join("if", ' ', condition)
-      }
-      :jump_unless(condition, _) => {
-        prove text == digits + [' '] + ("unless".bytes + [' '] + condition.bytes)
-        cut_join(digits, ' ', "unless".bytes + [' '] + condition.bytes)
-        cut_join("unless", ' ', condition)
-      }
-      :jump_when_counted(_) => {
-        prove text == digits + [' '] + ("when".bytes + [' '] + "counted".bytes)
-        cut_join(digits, ' ', "when".bytes + [' '] + "counted".bytes)
-        cut_join("when", ' ', "counted")
-      }
-      else => {
-        prove text == digits
-        cut_join(digits, ' ', [])
-      }
+    if step is :jump_unless(condition, _) {
+      prove text == digits + [' '] + ("unless".bytes + [' '] + condition.bytes)
     }
   }
 }
