@@ -50,8 +50,7 @@ fn print_scripts(scripts: [Saved]) -> u8 {
   // It fails if any output is lost, and for no other reason.
   claim fails == (io.write_stdout failed _)
 
-  // Each report is the first about the script that was just kept, and has its line, name and
-  // reason.
+  // A report has the line, name and reason of the script that was just kept, and isn't repeated.
   claim before report(_, message) {
     last recovery.recover(script) returned outcome
       and outcome.problem is some(problem)

@@ -49,12 +49,19 @@ pub spec fn spelled(step: Step) -> [u8] {
 
 spec fn jump_to(index: Int) -> [u8] { "jump ".bytes + signed_decimal(index + 1) }
 
+spec fn jumps_past(step: Step, end: Int) -> Bool {
+  match step {
+    :jump(to) | :jump_if(_, to) | :jump_unless(_, to) | :jump_when_counted(to) => to > end
+    :action(_) | :stop | :count(_) => false
+  }
+}
+
 // Says whether these are the lines that the old module writes for a script that it can load.
 pub spec fn spell_out(texts: [[u8]], name: [u8], steps: [Step]) -> Bool {
   texts.size == 1 + steps.size
     and texts[0] == "script ".bytes + name
     and every index, step in steps {
       texts[index + 1] == signed_decimal(index + 1) + " " + spelled(step)
-        and (step.target() else 0) <= steps.size
+        and not jumps_past(step, steps.size)
     }
 }
