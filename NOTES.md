@@ -5,6 +5,9 @@
   made up here, and legacy/flat_saves.py defines them. Do they match the platform's?
 - Different blocks can flatten to the same steps, so a save doesn't always say which the child built.
   The command picks one that plays the same. Is that enough, or should it say when there was a choice?
+- That choice can be deeper than what the child built. In one `forever`, each `else` that ends in
+  `next turn` can come back as one more inner loop, so 1,000 of them in a row are kept and reported as
+  too deep. Should the command prefer the `else`? Then some real inner loops would come back as elses.
 
 ## Rules that must always hold
 1. A recovered script flattens back to exactly the steps that were saved.
@@ -23,8 +26,8 @@
 - A damaged script is kept and reported as a tangled one is, and the others are still recovered. The
   old loader refused the whole save. Damage is a name or step that can't be read, a step out of
   order, a jump past the end, or text that isn't UTF-8.
-- A script whose blocks would nest more than 1,000 deep is kept and reported. Python's recursion
-  limit kept the old module from saving one that deep.
+- A script whose recovered blocks would nest more than 1,000 deep is kept and reported. Python's
+  recursion limit kept the old module from saving blocks that deep.
 - If the old module fails on a script, or Python dies, as it may when it runs out of memory, that
   script is kept and reported, and the others are still recovered.
 - Lines may end in LF or CR LF, and empty lines are ignored. Blocks are printed with LF.

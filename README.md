@@ -60,25 +60,44 @@ The old module is legacy/flat_saves.py, which runs in a sandbox with no access t
 network. src/nesting.stet finds the blocks, and src/recovery.stet has them checked.
 
 ## How sure it is
+The claims rest on two descriptions of the old module, which share no code with the command:
+src/flattening.stet has the table above, and src/save_text.stet has how a save is spelled. The
+longer proofs are in src/proofs/.
+
 **Proved:**
-- The blocks that are recovered from a list of steps flatten to exactly those steps, by the table
-  above, which src/flattening.stet states.
-- Those blocks hold all of the steps' actions, once each and in order, even ones that can never run.
-- A save that begins with `script` is split into scripts with no byte lost.
-- Unless output is lost, each of those scripts is printed, in order. One that isn't recovered is
-  printed byte for byte. There are as many reports as kept scripts, and the exit code is 1 if there
-  are any, and otherwise 0.
+- *Reading.* The command reads the file that was named, or else standard input, and writes no file.
+  It refuses a save just when there's text before the first `script` line, and otherwise cuts it
+  before each such line and nowhere else. Only empty lines before the first script are dropped.
+- *Loading.* A script is loaded just when its bytes spell one out as the old module would, with no
+  jump past its end, and it gets that name and those steps. Line endings and empty lines don't count.
+- *Recovering.* The recovered blocks flatten to exactly those steps. They hold all of the actions,
+  once each and in order, even ones that can never run.
+- *Not giving up.* A script that was built from blocks is never reported as damaged or tangled. If it
+  has at most 1,000 steps, it's never reported as too deep either. The search for blocks always ends.
+- *Printing.* Unless output is lost, every script in the bytes that were read is printed, once and in
+  order, and nothing else is. One that isn't recovered is printed byte for byte.
+- *Reporting.* Each kept script that's printed gets one report, with its line, its name (if that's
+  UTF-8) and its reason. The reason is what loading, nesting or the old module really answered.
+- *The exit code* is 1 if any script was kept and 0 if none was, or else 2 if the input isn't a
+  readable save, or 3 if output was lost.
+- No index, sum or contract in the command's own code can fail.
+
+These proofs don't cover running out of memory or stack, or any Python code. They take the standard
+library's word for reading, splitting lines, escaping and writing.
 
 **Checked on every run:** The old module reads the very text that's about to be printed, and has to
 give back the saved script, apart from line endings and empty lines. If it doesn't, the script is
-kept as steps. It's proved that this check can't be skipped. The program's limits allow it to write
-no file, so the save can't be changed.
+kept as steps. It's proved that this check can't be skipped, and that it compares with the saved
+bytes. Nothing else but tests covers how blocks are turned into text.
 
 **Only tested:**
-- A script that was built from blocks is recovered, and not just kept. The tests try every way to
-  nest up to seven steps, and 100,000 random scripts. The built program is tried on 210,000 steps,
-  and on blocks 1,000 deep.
-- The new loader reads what the old one did, and refuses what it refused.
-- The old module's steps play as their blocks do.
-- Printing blocks, reading them in Python, evening out line endings for the check, and the wording
-  of reports.
+- The two descriptions match the old module. Its steps are compared with a model on random scripts,
+  and its loader with the new one on damaged saves. Its steps also play as their blocks do.
+- The old module accepts the printed blocks, so that a script whose blocks were found isn't kept
+  after all.
+- Scripts of over 1,000 steps aren't refused as too deep without cause. The tests try 210,000 steps,
+  and each kind of block 1,000 deep. NOTES.md has one known exception.
+- Which blocks are chosen when several would give the same steps.
+- If Python dies, only that script is kept, and it's reported as a crash. The test uses a stand-in.
+- The wording of each reason, which damage and which line or step it points to, the other messages,
+  and the exit code for wrong arguments.
