@@ -75,7 +75,8 @@ longer proofs are in src/proofs/.
 - *Not giving up.* A script that was built from blocks is never reported as damaged or tangled. If it
   has at most 1,000 steps, it's never reported as too deep either. The search for blocks always ends.
 - *Printing.* Unless output is lost, every script in the bytes that were read is printed, once and in
-  order, and nothing else is. One that isn't recovered is printed byte for byte.
+  order. One that isn't recovered is printed byte for byte. Only these and `--help` go to standard
+  output.
 - *Reporting.* Each kept script that's printed gets one report, with its line, its name (if that's
   UTF-8) and its reason. The reason is what loading, nesting or the old module really answered.
 - *The exit code* is 1 if any script was kept and 0 if none was, or else 2 if the input isn't a
