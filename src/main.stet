@@ -7,8 +7,19 @@ must only panic explicitly
 import cli
 import io
 import system
+import ./blocks
+import ./nesting
+import ./old_module { OldModule }
 import ./recovery
 import ./saves { Saved }
+
+// Whatever is done to recover a script is done in a task that can be stopped by itself, so that
+// running out of memory there can't take the other scripts with it.
+claim before Saved.load(_) inside recovery.in_own_task { true }
+claim before Saved.as_written(_) inside recovery.in_own_task { true }
+claim before nesting.nest(_) inside recovery.in_own_task { true }
+claim before blocks.outline(_, _) inside recovery.in_own_task { true }
+claim before OldModule.flatten(_) inside recovery.in_own_task { true }
 
 // Turns the steps and jumps in an early save back into blocks.
 data Options {

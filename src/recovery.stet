@@ -94,13 +94,16 @@ fn checked_outline(saved: Saved) -> Text {
 // If Python dies, as it may when it runs out of memory, the call panics. That mustn't lose this
 // script or the later ones, whose calls start a new Python.
 fn flatten_in_python(outline: Str) -> Text {
-  tasks.isolated(() => OldModule.flatten(outline)) catch e {
+  in_own_task(() => OldModule.flatten(outline)) catch e {
     fail match e {
       glue.LibraryError(error) => Problem.old_module_failed(error)
       tasks.StopReport(_) => Problem.old_module_crashed
     }
   }
 }
+
+// Claims can't name `tasks.isolated`, so they name this.
+fn in_own_task<E: Copy>(work: concurrent fn() -> Text fails E) -> Text { tasks.isolated(work) }
 
 pub fn Problem.explanation(self) -> Text {
   match self {

@@ -9,7 +9,7 @@ from pathlib import Path
 sys.dont_write_bytecode = True
 sys.path.insert(0, str(Path(__file__).resolve().parent.parent / "legacy"))
 
-from flat_saves import Do, Jump, Script, Stop, save
+from flat_saves import Count, Do, Jump, Script, Stop, save
 
 
 def expect_only_this_kept(name, steps):
@@ -31,3 +31,8 @@ def hops_in_choices(hops, depth):
 
 # This is 1 MB of steps, and 200 MB once it's indented.
 expect_only_this_kept("Printing", hops_in_choices(100_000, 1000))
+
+# Each other part of the work can run out too. The first two would go on to find another fault.
+expect_only_this_kept("Loading", [Do("hop")] * 1_000_000 + [Jump(2_000_000)])
+expect_only_this_kept("Nesting", [Stop()] * 500_000 + [Count("3")])
+expect_only_this_kept("Checking", hops_in_choices(20_000, 1000))
