@@ -28,8 +28,9 @@
   order, a jump past the end, or text that isn't UTF-8.
 - A script whose recovered blocks would nest more than 1,000 deep is kept and reported. Python's
   recursion limit kept the old module from saving blocks that deep.
-- If the old module fails on a script, or Python dies, as it may when it runs out of memory, that
-  script is kept and reported, and the others are still recovered.
+- If the old module fails on a script, Python dies, or there isn't enough memory to recover it, that
+  script is kept and reported, and the others are still recovered. The runtime may print a trace
+  before the report. The save itself has to fit in memory.
 - Lines may end in LF or CR LF, and empty lines are ignored. Blocks are printed with LF.
 - An empty save has no scripts, and isn't an error. Any text before the first `script` line is.
 - Names, actions, conditions and counts are any non-empty text without CR or LF. They're never

@@ -81,6 +81,7 @@ longer proofs are in src/proofs/.
   UTF-8) and its reason. The reason is what loading, nesting or the old module really answered.
 - *The exit code* is 1 if any script was kept and 0 if none was, or else 2 if the input isn't a
   readable save, or 3 if output was lost.
+- Each script is loaded, nested, laid out and checked in a task that can be stopped by itself.
 - No index, sum or contract in the command's own code can fail.
 
 These proofs don't cover running out of memory or stack, or any Python code. They take the standard
@@ -100,5 +101,6 @@ bytes. Nothing else but tests covers how blocks are turned into text.
   and each kind of block 1,000 deep. NOTES.md has one known exception.
 - Which blocks are chosen when several would give the same steps.
 - If Python dies, only that script is kept, and it's reported as a crash. The test uses a stand-in.
+- If a script needs more memory than the command may use, only that script is kept, and it's reported.
 - The wording of each reason, which damage and which line or step it points to, the other messages,
   and the exit code for wrong arguments.

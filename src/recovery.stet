@@ -17,6 +17,7 @@ pub type Problem =
   | different_steps
   | old_module_failed(glue.LibraryError)
   | old_module_crashed
+  | out_of_memory
 
 // What to print for a script. It has a problem if it was kept as steps.
 pub data Outcome { output: List<u8>, problem: Problem? }
@@ -69,9 +70,23 @@ pub fn recover(saved: Saved) -> Outcome {
     }
   }
 
-  outline = checked_outline(saved) catch problem { return Outcome { output: saved.bytes, problem } }
+  outline = in_own_task(() => checked_outline(saved)) catch e {
+    problem = match e {
+      Problem(found) => found
+      tasks.StopReport { reason: :memory, .. } => :out_of_memory
+      tasks.StopReport(_) => :old_module_crashed  // No other call there can panic.
+    }
+
+    return Outcome { output: saved.bytes, problem }
+  }
+
   Outcome { output: outline.bytes, problem: none }
 }
+
+// A script's blocks can take far more memory than its steps, and if Python dies, the call panics.
+// Either one stops only this task, and the next call starts a new Python if it has to. Claims name
+// this function, since they can't name `tasks.isolated`.
+fn in_own_task(work: concurrent fn() -> Text fails Problem) -> Text { tasks.isolated(work) }
 
 fn checked_outline(saved: Saved) -> Text {
   script = saved.load() catch damaged { fail Problem.damaged(damaged) }
@@ -86,24 +101,11 @@ fn checked_outline(saved: Saved) -> Text {
   // loading and the printing.
   outline = blocks.outline(script.name, nested)
   original = saved.as_written() catch damaged { fail Problem.damaged(damaged) }
-  if flatten_in_python(outline) != original { fail Problem.different_steps }
+  flattened = OldModule.flatten(outline) catch e { fail Problem.old_module_failed(e) }
+  if flattened != original { fail Problem.different_steps }
 
   outline
 }
-
-// If Python dies, as it may when it runs out of memory, the call panics. That mustn't lose this
-// script or the later ones, whose calls start a new Python.
-fn flatten_in_python(outline: Str) -> Text {
-  in_own_task(() => OldModule.flatten(outline)) catch e {
-    fail match e {
-      glue.LibraryError(error) => Problem.old_module_failed(error)
-      tasks.StopReport(_) => Problem.old_module_crashed
-    }
-  }
-}
-
-// Claims can't name `tasks.isolated`, so they name this.
-fn in_own_task<E: Copy>(work: concurrent fn() -> Text fails E) -> Text { tasks.isolated(work) }
 
 pub fn Problem.explanation(self) -> Text {
   match self {
@@ -113,5 +115,6 @@ pub fn Problem.explanation(self) -> Text {
     :different_steps => "the old module flattened its blocks to different steps"
     :old_module_failed(e) => "the old module couldn't flatten its blocks: {e.message}"
     :old_module_crashed => "the old module crashed while it flattened its blocks"
+    :out_of_memory => "there isn't enough memory to recover it"
   }
 }
