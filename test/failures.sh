@@ -1,5 +1,5 @@
 #!/bin/sh
-# Runs the built program, $PROGRAM, where it can't or mustn't read or write.
+# Runs the built program, $PROGRAM, where the real system won't let it read or write.
 set -eu
 
 # Takes the exit code and the message to expect, and then the program's arguments.
@@ -20,8 +20,3 @@ printf 'script Cat\n1 fly\nscript Dog\n1 stop\n' > game
 if [ -c /dev/full ]; then
   expect_failure 3 'the output is incomplete: "standard output": the disk is full' game > /dev/full
 fi
-
-# The save is never changed, even if the output is sent to it.
-cp game original
-expect_failure 2 'the output would go into the save itself' game >> game
-cmp original game

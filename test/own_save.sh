@@ -1,0 +1,46 @@
+#!/bin/sh
+# Runs the built program, $PROGRAM, with a stream sent to the save that it reads, which mustn't change.
+set -eu
+
+# Takes the exit code to expect, and the rest of the command line, with its redirections.
+expect_exit() {
+  code=0
+  eval "\"\$PROGRAM\" $2" || code=$?
+  test "$code" = "$1" || { echo "$2: exit code $code" >&2; exit 1; }
+}
+
+expect_refusal_message() {
+  echo 'unflatten: the output would go into the save itself' | diff - err >&2
+}
+
+touch game
+ln game hard_link
+ln -s game soft_link
+
+for save in 'script Cat\n1 stop\n' 'script Cat\n1 fly\n' 'not a save\n'; do
+  printf "$save" | tee game > original
+  for input in game ./game hard_link soft_link '< game' '- < game'; do
+    for output in '>> game' '1<> game' '>> soft_link'; do
+      expect_exit 2 "$input $output 2> err"
+      expect_refusal_message
+      cmp original game
+    done
+
+    for output in '2>> game' '2<> game' '>> game 2>&1'; do
+      expect_exit 2 "$input > out $output"
+      test ! -s out
+      cmp original game
+    done
+  done
+done
+
+# Here the shell has already emptied the save, which mustn't pass for a success.
+expect_exit 2 'game > game 2> err'
+expect_refusal_message
+
+# A device may be both input and output, as a terminal is. So may a file that isn't the save.
+expect_exit 0 '< /dev/null > /dev/null 2>&1'
+printf 'script Cat\n1 stop\n' > game
+: > out
+expect_exit 0 'game < out >> out'
+printf 'script Cat\n  stop\n' | diff - out >&2
