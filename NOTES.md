@@ -35,4 +35,5 @@
 - An empty save has no scripts, and isn't an error. Any text before the first `script` line is.
 - Names, actions, conditions and counts are any non-empty text without CR or LF. They're never
   interpreted, and are printed as saved, control characters included. Reports escape those.
+- If standard error leads to the save, the command refuses without a message, which would change it.
 - Two scripts may have the same name.

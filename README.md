@@ -35,8 +35,10 @@ script is kept as it was saved, and standard error says:
 
     unflatten: line 12: "Mouse" is kept as steps: its jumps can't be nested, at step 1
 
-The exit code is 0 if every script was recovered, 1 if any was kept as steps, 2 if the arguments are
-wrong or the input isn't a readable save, and 3 if output was lost.
+The exit code is 0 if every script was recovered, 1 if any was kept as steps, and 3 if output was
+lost. It's 2 if the arguments are wrong, the input isn't a readable save, or standard output or
+standard error leads to the save itself. Don't write `unflatten x > x`, since the shell empties x
+before the command starts.
 
 ## Blocks and their steps
 Steps are numbered from 1 in each script. A jump to one past the last step ends the script.
@@ -66,8 +68,8 @@ longer proofs are in src/proofs/.
 
 **Proved:**
 - *Reading.* The command reads the file that was named, or else standard input, and writes no file.
-  It refuses a save just when there's text before the first `script` line, and otherwise cuts it
-  before each such line and nowhere else. Only empty lines before the first script are dropped.
+  It refuses what it has read just when there's text before the first `script` line, and otherwise
+  cuts it before each such line and nowhere else. Only empty lines before the first script are dropped.
 - *Loading.* A script is loaded just when its bytes spell one out as the old module would, with no
   jump past its end, and it gets that name and those steps. Line endings and empty lines don't count.
 - *Recovering.* The recovered blocks flatten to exactly those steps. They hold all of the actions,
@@ -80,7 +82,7 @@ longer proofs are in src/proofs/.
 - *Reporting.* Each kept script that's printed gets one report, with its line, its name (if that's
   UTF-8) and its reason. The reason is what loading, nesting or the old module really answered.
 - *The exit code* is 1 if any script was kept and 0 if none was, or else 2 if the input isn't a
-  readable save, or 3 if output was lost.
+  readable save or a stream was found to lead to it, or 3 if output was lost.
 - Each script is loaded, nested, laid out and checked in a task that can be stopped by itself.
 - No index, sum or contract in the command's own code can fail.
 
@@ -102,5 +104,6 @@ bytes. Nothing else but tests covers how blocks are turned into text.
 - Which blocks are chosen when several would give the same steps.
 - If Python dies, only that script is kept, and it's reported as a crash. The test uses a stand-in.
 - If a script needs more memory than the command may use, only that script is kept, and it's reported.
+- A stream that leads to the save is noticed before anything is written.
 - The wording of each reason, which damage and which line or step it points to, the other messages,
   and the exit code for wrong arguments.

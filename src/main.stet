@@ -21,6 +21,10 @@ claim before nesting.nest(_) inside recovery.in_own_task { true }
 claim before blocks.outline(_, _) inside recovery.in_own_task { true }
 claim before OldModule.flatten(_) inside recovery.in_own_task { true }
 
+const standard_input: Path = "/dev/stdin"
+const standard_output: Path = "/dev/stdout"
+const standard_error: Path = "/dev/stderr"
+
 // Turns the steps and jumps in an early save back into blocks.
 data Options {
   save: cli.FileOrDash?,  // the save to read, or else standard input
@@ -31,7 +35,7 @@ Options is cli.Cli { save as "SAVE" }
 table Exit      | code: u8 {
   all_recovered | 0
   some_kept     | 1
-  unreadable    | 2
+  refused       | 2
   output_lost   | 3
 }
 
@@ -93,6 +97,20 @@ fn print_scripts(scripts: [Saved]) -> u8 {
   code
 }
 
+// Says whether a stream goes to the file that the save is read from, as in `unflatten x >> x`. A
+// terminal may be both input and output, so only a regular file counts.
+fn leads_to_save(stream: Path, save: Path?) -> Bool {
+  claim if result {
+    any io.is_same_file(first, second) returned true {
+      identical(first, stream) and identical(second, save else standard_input)
+    }
+  }
+
+  // If the system won't say, the command goes on. A save that can't be read is reported later.
+  is_file = (io.stat(stream)?.kind == :file) catch _ { false }
+  is_file and (io.is_same_file(stream, save else standard_input) catch _ { false })
+}
+
 spec fn is_unreadable() -> Bool {
   io.reader_or_stdin failed _ or io.Reader.read_all failed _ or saves.split failed _
 }
@@ -103,6 +121,13 @@ fn main() -> u8 {
   claim never uses Stdout except [io.write_stdout, cli.read, cli.report]
   claim never uses io.write_stdout except [print_scripts]
   claim never uses Log except [report, cli.report]
+
+  // It's the command's own streams that are compared with the save.
+  claim before leads_to_save(stream, path) {
+    (identical(stream, standard_output) or identical(stream, standard_error))
+      and last cli.read<Options> returned options
+      and identical(path, options.save?.path())
+  }
 
   // What's read is the file that was named, or else standard input.
   claim before io.reader_or_stdin(path) {
@@ -120,19 +145,25 @@ fn main() -> u8 {
 
   claim print_scripts.calls.size <= 1
 
-  // Only a bad command line, a failed read or a refused save keeps that from happening.
-  claim print_scripts called or cli.read failed _ or is_unreadable()
+  // Only a bad command line, a failed read, a refused save or a stream that leads to the save keeps
+  // that from happening.
+  claim print_scripts called or cli.read failed _ or is_unreadable() or leads_to_save returned true
 
   // The exit code says how it went.
   claim every print_scripts returned code { result == code }
   claim if print_scripts failed _ { result == 3 }
-  claim if is_unreadable() { result == 2 }
+  claim if is_unreadable() or leads_to_save returned true { result == 2 }
 
   options = cli.read<Options>("unflatten") catch e { return cli.report(e) }
   path = if options.save is some(save) { save.path() } else { none }
-  bytes = io.reader_or_stdin(path).read_all() catch e { return report(:unreadable, "{e}") }
+  if leads_to_save(standard_error, path) { return Exit.refused.code }  // A message would change it.
+  if leads_to_save(standard_output, path) {
+    return report(:refused, "the output would go into the save itself")
+  }
+
+  bytes = io.reader_or_stdin(path).read_all() catch e { return report(:refused, "{e}") }
   scripts = saves.split(bytes) catch e {
-    return report(:unreadable, "line {e.line_number}: a save has to begin with \"script NAME\"")
+    return report(:refused, "line {e.line_number}: a save has to begin with \"script NAME\"")
   }
 
   print_scripts(scripts) catch e { report(:output_lost, "the output is incomplete: {e}") }
