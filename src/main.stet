@@ -129,13 +129,14 @@ fn main() -> u8 {
       and identical(path, options.save?.path())
   }
 
-  // What's read is the file that was named, or else standard input.
+  // What's read is the file that was named, or else standard input, however long it is.
   claim before io.reader_or_stdin(path) {
     last cli.read<Options> returned options and identical(path, options.save?.path())
   }
 
-  claim before io.Reader.read_all(reader, _) {
-    any io.reader_or_stdin returned opened { identical(reader, opened) }
+  claim before io.Reader.read_all(reader, max_bytes) {
+    max_bytes == system.no_limit
+      and any io.reader_or_stdin returned opened { identical(reader, opened) }
   }
 
   // All the scripts of the bytes that were read are printed, and only once.

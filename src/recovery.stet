@@ -58,6 +58,23 @@ pub fn recover(saved: Saved) -> Outcome {
   }
 
   claim if result.problem is some(:old_module_failed(error)) { OldModule.flatten failed error }
+  claim if result.problem is some(:out_of_memory) {
+    in_own_task failed tasks.StopReport { reason: :memory, .. }
+  }
+
+  claim if result.problem is some(:old_module_crashed) {
+    in_own_task failed tasks.StopReport { .. }
+  }
+
+  // The old module is only asked about this script's own blocks, so its answer is about those.
+  claim before OldModule.flatten(text) {
+    any blocks.outline(name, nested) returned outline {
+      outline == text
+        and saved.load() returns script
+        and name == script.name
+        and flattens_to(nested, script.steps)
+    }
+  }
 
   // A script that was built from blocks is never called damaged or tangled, nor too deep if it has
   // at most 1,000 steps.

@@ -34,6 +34,11 @@ pub spec fn contents(lines: [[u8]]) -> [[u8]] {
 // The same lines, with every ending made an LF and the empty ones left out.
 pub spec fn tidied(lines: [[u8]]) -> [u8] { contents(lines).flat_map(text => text + "\n") }
 
+// What the old module's loader takes as a name, an action, a condition or a count.
+pub spec fn is_field(text: [u8]) -> Bool {
+  text.size > 0 and every byte in text { byte != '\r' and byte != '\n' }
+}
+
 // How the old module writes a step, after its number.
 pub spec fn spelled(step: Step) -> [u8] {
   match step {

@@ -1,13 +1,16 @@
 // The steps of a flattened script, and how a save spells each one.
 part proofs/steps
 
-import ./save_text { spelled }
+import ./save_text { is_field, spelled }
 
 // What a child typed into a block: an action, a condition or a number of times. It's never
 // interpreted, only carried along.
 pub type Label = Text where is_label(it)
 
 pub fn is_label(text: Str) -> Bool {
+  // The claims about "every script" only cover the labels that this allows.
+  claim result == is_field(text)
+
   not text.is_empty() and not text.has('\n') and not text.has('\r')
 }
 
