@@ -114,3 +114,9 @@ test "an else that ends in a next turn may come back as a loop, which counts tow
     == [:forever([:forever([:forever([loop_body]), loop_body])])]
   expect nest(old_flatten([:forever(List.filled(1000, choice))])) fails TooDeep {}
 }
+
+// Read as elses, these would be inside one another, and too deep.
+test "a thousand ways to leave an inner loop stay side by side" {
+  way_out: Block = :if_then("x", [:leave_loop])
+  expect_recovered([:forever([:forever(List.filled(1000, way_out)), b])])
+}

@@ -60,6 +60,32 @@ fn flatten(blocks: [Block]) -> List<Step> {
   steps
 }
 
+fn bodies(block: Block) -> List<List<Block>> {
+  match block {
+    :action(_) | :stop | :leave_loop | :next_turn => []
+    :if_then(_, body) | :repeat(_, body) | :until(_, body) | :forever(body) => [body]
+    :if_else(_, body, otherwise) => [body, otherwise]
+  }
+}
+
+fn depth_of(blocks: [Block]) -> Int {
+  blocks.flat_map(block => bodies(block)).map(body => 1 + depth_of(body)).max() else 0
+}
+
+fn elses_that_end_in_next_turn(blocks: [Block]) -> Int {
+  blocks.count(block => block is :if_else(_, _, otherwise) and otherwise.last() == :next_turn)
+    + blocks.flat_map(block => bodies(block)).sum(body => elses_that_end_in_next_turn(body))
+}
+
+// The blocks that come back have the same steps. They're no deeper than the child's, apart from the
+// exception in NOTES.md.
+fn expect_round_trip(built: [Block]) {
+  steps = flatten(built)
+  recovered = nest(steps)
+  expect flatten(recovered) == steps
+  expect depth_of(recovered) <= depth_of(built) + elses_that_end_in_next_turn(built)
+}
+
 // Returns every block that flattens to `size` steps. A stop nests as an action does, so it's left
 // out.
 fn every_block(size: Int, in_loop: Bool) -> List<Block> {
@@ -96,10 +122,7 @@ fn every_script(size: Int, in_loop: Bool) -> List<List<Block>> {
 test "every script of up to seven steps is recovered" {
   set_time_limit(120s)
   for size in 0..=7 {
-    for blocks in every_script(size, false) {
-      steps = flatten(blocks)
-      expect flatten(nest(steps)) == steps
-    }
+    for blocks in every_script(size, false) { expect_round_trip(blocks) }
   }
 }
 
@@ -130,8 +153,7 @@ test "larger scripts are recovered" {
   set_time_limit(120s)
   var rng = random.new(1)
   for round in 0..100_000 {
-    steps = flatten(random_blocks(edit rng, 2 + round % 6, false))
-    expect flatten(nest(steps)) == steps
+    expect_round_trip(random_blocks(edit rng, 2 + round % 6, false))
   }
 }
 
