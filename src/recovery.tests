@@ -106,3 +106,9 @@ test "each reason for keeping a script is put into its own words" {
     expect reason(dance) == "the old module couldn't flatten its blocks: oops"
   }
 }
+
+test "a script that was built 2 deep isn't told that the child's blocks are too deep" {
+  choice: Block = :if_else("x", [], [:next_turn])
+  save = OldModule.flatten(blocks.outline("Cat", [:forever(List.filled(1000, choice))]))
+  expect reason(save) == "the blocks that were found for it are nested more than 1,000 deep"
+}
