@@ -98,7 +98,8 @@ test "each reason for keeping a script is put into its own words" {
   expect reason("script a\n1 fly\n") == "a step can't be read, on line 2"
   expect reason("script a\n1 jump 3\n") == "a step jumps past its end, on line 2"
   expect reason("script a\n1 stop\n2 count 3\n") == "its jumps can't be nested, at step 2"
-  expect reason(nested_choices(1001)) == "its blocks are nested more than 1,000 deep"
+  expect reason(nested_choices(1001))
+    == "the blocks that were found for it are nested more than 1,000 deep"
 
   OldModule.flatten.answer_next("")
   expect reason(dance) == "the old module flattened its blocks to different steps"

@@ -48,7 +48,8 @@ expect([Script("Deep", flatten(blocks))], 0, deep_text)
 
 size = 200_000
 too_deep = [Jump(size + 1, "unless", "hit")] * size
-expect([Script("Abyss", too_deep)], 1, message=kept("Abyss", "its blocks are nested more than 1,000 deep"))
+why = "the blocks that were found for it are nested more than 1,000 deep"
+expect([Script("Abyss", too_deep)], 1, message=kept("Abyss", why))
 
 overlapping = [Do("hop")] * size + [Jump(to) for to in range(1, size + 1)]
 expect([Script("Knot", overlapping)], 1, message=kept("Knot", f"its jumps can't be nested, at step {size + 2}"))
