@@ -128,7 +128,10 @@ pub fn Problem.explanation(self) -> Text {
   match self {
     :damaged(damaged) => "{damaged.damage.message}, on line {damaged.line_number}"
     :tangled(tangled) => "its jumps can't be nested, at step {tangled.at + 1}"
-    :too_deep => "the blocks that were found for it are nested more than {nesting.max_nesting.with_commas()} deep"
+    :too_deep => {
+      limit = nesting.max_nesting.with_commas()
+      "the blocks that were found for it are nested more than {limit} deep"
+    }
     :different_steps => "the old module flattened its blocks to different steps"
     :old_module_failed(e) => "the old module couldn't flatten its blocks: {e.message}"
     :old_module_crashed => "the old module crashed while it flattened its blocks"
