@@ -3,11 +3,19 @@
 ## Open questions
 - SPEC.md gives no format for saves and no list of blocks, and no real save came with it. Both are
   made up here, and legacy/flat_saves.py defines them. Do they match the platform's?
+- Could a child leave a slot empty, or type a line break in one? The old module saves such a block
+  without complaint, but can't load it, and the command keeps that script as damaged.
 - Different blocks can flatten to the same steps, so a save doesn't always say which the child built.
-  The command picks one that plays the same. Is that enough, or should it say when there was a choice?
-- That choice can be deeper than what the child built. In one `forever`, each `else` that ends in
-  `next turn` can come back as one more inner loop, so 1,000 of them in a row are kept and reported as
-  too deep. Should the command prefer the `else`? Then some real inner loops would come back as elses.
+  The command picks one that plays the same. So a `forever` with two elses that end in `next turn` can
+  come back as three `forever` loops with no `else`. Is that enough, or should it say when there was a
+  choice?
+- Each such `else` can add a level, so 1,000 of them in one `forever` are kept and reported as too
+  deep, though they were built 2 deep. Always choosing the `else` would do the same to an inner loop
+  with 1,000 ways out. Choosing the shallowest reading would recover both, but a common inner loop,
+  with one `leave loop`, would then come back as an `else`. Should it choose that always, only when a
+  script is too deep, or never, as now?
+- A save that begins with a byte-order mark or a damaged heading is refused whole, as the old loader
+  did. Should its other scripts be recovered?
 
 ## Rules that must always hold
 1. A recovered script flattens back to exactly the steps that were saved.
@@ -26,6 +34,8 @@
 - A damaged script is kept and reported as a tangled one is, and the others are still recovered. The
   old loader refused the whole save. Damage is a name or step that can't be read, a step out of
   order, a jump past the end, or text that isn't UTF-8.
+- A line that doesn't begin with `script` and a space is no heading. So a script whose heading is
+  damaged counts as part of the one before it, and both are kept, with one report.
 - A script whose recovered blocks would nest more than 1,000 deep is kept and reported. Python's
   recursion limit kept the old module from saving blocks that deep.
 - If the old module fails on a script, Python dies, or there isn't enough memory to recover it, that

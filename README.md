@@ -38,7 +38,8 @@ script is kept as it was saved, and standard error says:
 The exit code is 0 if every script was recovered, 1 if any was kept as steps, and 3 if output was
 lost. It's 2 if the arguments are wrong, the input isn't a readable save, or standard output or
 standard error leads to the save itself. Don't write `unflatten x > x`, since the shell empties x
-before the command starts.
+before the command starts. The runtime exits with 102 if the save itself doesn't fit in memory, and
+with 101 if `--help` can't be written.
 
 ## Blocks and their steps
 Steps are numbered from 1 in each script. A jump to one past the last step ends the script.
@@ -62,7 +63,7 @@ The old module is legacy/flat_saves.py, which runs in a sandbox with no access t
 network. src/nesting.stet finds the blocks, and src/recovery.stet has them checked.
 
 ## How sure it is
-The claims rest on two descriptions of the old module, which share no code with the command:
+The claims rest on two descriptions of the old module, which share only types with the command:
 src/flattening.stet has the table above, and src/save_text.stet has how a save is spelled. The
 longer proofs are in src/proofs/.
 
@@ -76,11 +77,13 @@ longer proofs are in src/proofs/.
   once each and in order, even ones that can never run.
 - *Not giving up.* A script that was built from blocks is never reported as damaged or tangled. If it
   has at most 1,000 steps, it's never reported as too deep either. The search for blocks always ends.
+  That's for scripts whose name and slots aren't empty, and have no CR or LF.
 - *Printing.* Unless output is lost, every script in the bytes that were read is printed, once and in
   order. One that isn't recovered is printed byte for byte. Only these and `--help` go to standard
   output.
 - *Reporting.* Each kept script that's printed gets one report, with its line, its name (if that's
-  UTF-8) and its reason. The reason is what loading, nesting or the old module really answered.
+  UTF-8) and its reason. The reason is what loading, nesting or the old module really answered for
+  that script, or else its task really was stopped.
 - *The exit code* is 1 if any script was kept and 0 if none was, or else 2 if the input isn't a
   readable save or a stream was found to lead to it, or 3 if output was lost.
 - Each script is loaded, nested, laid out and checked in a task that can be stopped by itself.
@@ -100,7 +103,8 @@ bytes. Nothing else but tests covers how blocks are turned into text.
 - The old module accepts the printed blocks, so that a script whose blocks were found isn't kept
   after all.
 - Scripts of over 1,000 steps aren't refused as too deep without cause. The tests try 210,000 steps,
-  and each kind of block 1,000 deep. NOTES.md has one known exception.
+  and each kind of block 1,000 deep. Blocks come back no deeper than they were built, but for one
+  exception, which is in NOTES.md.
 - Which blocks are chosen when several would give the same steps.
 - If Python dies, only that script is kept, and it's reported as a crash. The test uses a stand-in.
 - If a script needs more memory than the command may use, only that script is kept, and it's reported.

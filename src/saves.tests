@@ -81,3 +81,9 @@ test "the text that's checked differs from the save only in its line endings and
   expect scripts[0].as_written() == "script  a \n1 do  b\t\n \n\r\n2 stop\n"
   expect scripts[0].name() == " a "
 }
+
+test "a script whose heading is lost becomes damage in the one before it" {
+  scripts = split("script a\n1 stop\nscrip b\n1 stop\nscript c\n")
+  expect scripts.map(script => script.name()) == ["a", "c"]
+  expect scripts[0].load() fails Damaged { line_number: 3, damage: :bad_number }
+}
