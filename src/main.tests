@@ -25,6 +25,16 @@ test "an empty save and an empty script are both fine" with scenarios {
   })
 }
 
+test "a child's else is printed as an else" with scenarios {
+  steps = "script Cat\n1 jump 4 unless c\n2 do a\n3 jump 6\n4 do b\n5 jump 1\n6 do z\n7 jump 1\n"
+  with_tool(() => {
+    expect run_command("", input: steps) == CommandResult {
+      stdout: "script Cat\n  forever\n    if c\n      do a\n    else\n      do b\n      next turn\n"
+        + "    end\n    do z\n  end\n",
+    }
+  })
+}
+
 test "scripts that can't be recovered stay in their places, and are reported" with scenarios {
   damaged = "script \u{1b}Dog\n1 jump 9\n"
   with_tool(() => {

@@ -106,17 +106,65 @@ test "every kind of block can be nested 1,000 deep, and no deeper" {
   expect nest(old_flatten(wrapped(kind, 1001))) fails TooDeep {}
 }
 
-// NOTES.md has an open question about this.
-test "an else that ends in a next turn may come back as a loop, which counts toward the depth" {
-  choice: Block = :if_else("x", [a], [:next_turn])
-  loop_body: Block = :if_then("x", [a, :leave_loop])
-  expect nest(old_flatten([:forever([choice, choice])]))
-    == [:forever([:forever([:forever([loop_body]), loop_body])])]
-  expect nest(old_flatten([:forever(List.filled(1000, choice))])) fails TooDeep {}
+const z: Block = :action("z")
+const plain_else: Block = :if_else("c", [a], [b, :next_turn])
+const bare_way_out: Block = :if_then("c", [:leave_loop])
+const way_out: Block = :if_then("c", [a, :leave_loop])
+
+test "an else that ends in a next turn comes back as it was built" {
+  expect_recovered([:forever([plain_else, z])])
+
+  star: Block = :if_else("star", [a, :if_then("won", [:stop])], [:next_turn])
+  expect_recovered([:forever([a, plain_else, star, z])])
+}
+
+test "any number of such elses come back side by side" {
+  expect_recovered([:forever(List.filled(each(2, 999, 1000, 1001), plain_else))])
+}
+
+test "an inner loop that has the same steps comes back as that else" {
+  expect nest(old_flatten([:forever([:forever([way_out, b]), z])])) == [:forever([plain_else, z])]
+}
+
+test "any other inner loop stays a loop" {
+  body: List<Block> = each(
+    [a, bare_way_out],
+    [way_out, way_out],
+    [:if_then("x", [way_out])],
+    [:if_then("x", [a, :leave_loop, b])],
+    [:if_else("x", [a, :leave_loop], [])],
+    [:if_else("x", [], [way_out])],
+    [:if_then("x", [:if_else("y", [a], [:leave_loop])])],
+    [a, :leave_loop],
+  )
+  expect_recovered([:forever([:forever(body), z])])
+}
+
+test "a loop that isn't the first block of a forever stays a loop" {
+  inner: Block = :forever([way_out, b])
+  expect_recovered([inner, z])
+  expect_recovered([:forever([a, inner, z])])
+  expect_recovered([:until("x", [inner, z])])
+}
+
+test "each loop that starts at the same step is judged by itself" {
+  expect_recovered([:forever([:forever([a, bare_way_out]), plain_else, z])])
+  expect_recovered([:forever([:forever([plain_else, bare_way_out]), z])])
+  expect_recovered([:forever([:forever([plain_else, bare_way_out]), plain_else, z])])
+}
+
+// The forever and the choice add two levels to those in its branches.
+fn choice_around(body_depth: Int, else_depth: Int) -> List<Block> {
+  choice: Block = :if_else("c", wrapped(0, body_depth), wrapped(0, else_depth) + [:next_turn])
+  [:forever([choice, plain_else])]
+}
+
+test "the limit on depth is on the blocks that have the else" {
+  expect_recovered(choice_around(998, 998))
+  expect nest(old_flatten(each(choice_around(999, 0), choice_around(0, 999)))) fails TooDeep {}
 }
 
 // Read as elses, these would be inside one another, and too deep.
 test "a thousand ways to leave an inner loop stay side by side" {
-  way_out: Block = :if_then("x", [:leave_loop])
-  expect_recovered([:forever([:forever(List.filled(1000, way_out)), b])])
+  expect_recovered([:forever([:forever(List.filled(1000, each(bare_way_out, way_out))), b])])
 }
