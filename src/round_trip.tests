@@ -1,5 +1,5 @@
 // Whatever was built from blocks has to be recovered. These tests try every small script and many
-// large ones, against a plain model of the old module's `flatten`.
+// large ones, against plain models of the old module's `flatten` and of which blocks are chosen.
 import random
 import ./blocks { Block, outline }
 import ./nesting { nest }
@@ -77,12 +77,100 @@ fn elses_that_end_in_next_turn(blocks: [Block]) -> Int {
     + blocks.flat_map(block => bodies(block)).sum(body => elses_that_end_in_next_turn(body))
 }
 
-// The blocks that come back have the same steps. They're no deeper than the child's, apart from the
-// exception in NOTES.md.
+// Says whether a jump leaves the steps from `top` to `exit`, and nothing else reaches their end.
+fn is_left(steps: [Step], top: Size, exit: Size) -> Bool {
+  body = steps[top..exit - 1]
+  body.has(:jump(exit)) and body.all(step => step == :jump(exit) or (step.target() else 0) < exit)
+}
+
+// Reads steps that were built from blocks, with an inner loop wherever one is left. `top` is that
+// of the loop around them.
+fn read_with_loops(steps: [Step], start: Size, end: Size, top: Size?) -> List<Block> {
+  if start == end { return [] }
+  (block, after) = first_block(steps, start, end, top)
+  [block] + read_with_loops(steps, after, end, top)
+}
+
+fn first_block(steps: [Step], at: Size, end: Size, top: Size?) -> (Block, Size) {
+  for exit in reverse at + 1..=end {
+    if steps[exit - 1] != :jump(at) { continue }
+    if steps[at] is :jump_if(_, to) and to == exit { break }
+    if top != at or is_left(steps, at, exit) {
+      return (:forever(read_with_loops(steps, at, exit - 1, at)), exit)
+    }
+  }
+
+  match steps[at] {
+    :action(action) => (:action(action), at + 1)
+    :stop => (:stop, at + 1)
+    :jump(to) => (if top == to { :next_turn } else { :leave_loop }, at + 1)
+    :jump_unless(condition, to) => {
+      is_shared = steps[at + 1..to].any(step => step is :jump_unless(_, other) and other == to)
+      if not is_shared and steps[to - 1] is :jump(after) and to <= after <= end {
+        body = read_with_loops(steps, at + 1, to - 1, top)
+        (:if_else(condition, body, read_with_loops(steps, to, after, top)), after)
+      } else {
+        (:if_then(condition, read_with_loops(steps, at + 1, to, top)), to)
+      }
+    }
+    :jump_if(condition, exit) =>
+      (:until(condition, read_with_loops(steps, at + 1, exit - 1, at)), exit)
+    :count(times) => {
+      exit = steps[at + 1].target() else panic("a test follows each count")
+      (:repeat(times, read_with_loops(steps, at + 2, exit - 1, at + 1)), exit)
+    }
+    :jump_when_counted(_) => panic("it's read with its count")
+  }
+}
+
+fn own_leaves(body: [Block]) -> Int {
+  body.sum(block => match block {
+    :leave_loop => 1
+    :if_then(_, _) | :if_else(_, _, _) => bodies(block).sum(branch => own_leaves(branch))
+    else => 0
+  })
+}
+
+// The rule in README.md. Returns the blocks that take the place of an inner loop with this body.
+fn in_place_of_loop(body: [Block]) -> List<Block> {
+  for at, block in body {
+    :if_then(condition, branch) = block else continue
+    if own_leaves(body) == 1 and branch.last() == :leave_loop and branch.size > 1 {
+      choice: Block = :if_else(condition, branch[..branch.size - 1], body[at + 1..] + [:next_turn])
+      return body[..at] + [choice]
+    }
+  }
+
+  [:forever(body)]
+}
+
+fn with_elses(blocks: [Block]) -> List<Block> {
+  blocks.map(block => match block {
+    :action(_) | :stop | :leave_loop | :next_turn => block
+    :if_then(condition, body) => :if_then(condition, with_elses(body))
+    :if_else(condition, body, otherwise) =>
+      :if_else(condition, with_elses(body), with_elses(otherwise))
+    :repeat(times, body) => :repeat(times, with_elses(body))
+    :until(condition, body) => :until(condition, with_elses(body))
+    :forever(body) => {
+      done = with_elses(body)
+      :forever(
+        if done is [:forever(inner), ..] { in_place_of_loop(inner) + done[1..] } else { done }
+      )
+    }
+  })
+}
+
+// The blocks that come back have the same steps, and are those that the rule gives. The rule never
+// adds a level. They're no deeper than the child's, apart from the exception in NOTES.md.
 fn expect_round_trip(built: [Block]) {
   steps = flatten(built)
   recovered = nest(steps)
   expect flatten(recovered) == steps
+
+  with_loops = read_with_loops(steps, 0, steps.size, none)
+  expect recovered == with_elses(with_loops)
+  expect depth_of(recovered) <= depth_of(with_loops)
   expect depth_of(recovered) <= depth_of(built) + elses_that_end_in_next_turn(built)
 }
 
@@ -155,6 +243,36 @@ test "larger scripts are recovered" {
   for round in 0..100_000 {
     expect_round_trip(random_blocks(edit rng, 2 + round % 6, false))
   }
+}
+
+fn random_filling(edit rng: random.Rng) -> List<Block> {
+  depth = rng.below(3)
+  may_jump = rng.below(3) == 0
+  random_blocks(edit rng, depth, may_jump)
+}
+
+// Returns a forever loop's body that has a row of inner loops at its start, or of elses that could
+// be read as such loops. Each has one way out, unless its random blocks add more.
+fn random_row(edit rng: random.Rng) -> List<Block> {
+  var body = List<Block>()
+  for _ in 0..=rng.below(4) {
+    before = random_filling(edit rng)
+    inside = random_filling(edit rng)
+    after = random_filling(edit rng)
+    body = if rng.below(2) == 0 {
+      [:forever(body + before + [:if_then("x", inside + [:leave_loop])] + after)]
+    } else {
+      body + before + [:if_else("x", inside, after + [:next_turn])]
+    }
+  }
+
+  body
+}
+
+test "rows of elses and inner loops are recovered as the rule says" {
+  set_time_limit(120s)
+  var rng = random.new(1)
+  for _ in 0..20_000 { expect_round_trip([:forever(random_row(edit rng))]) }
 }
 
 test "what the old module saves is recovered, and the model agrees with it" (seed: u64) {
