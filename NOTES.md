@@ -5,15 +5,6 @@
   made up here, and legacy/flat_saves.py defines them. Do they match the platform's?
 - Could a child leave a slot empty, or type a line break in one? The old module saves such a block
   without complaint, but can't load it, and the command keeps that script as damaged.
-- Different blocks can flatten to the same steps, so a save doesn't always say which the child built.
-  The command picks one that plays the same. So a `forever` with two elses that end in `next turn` can
-  come back as three `forever` loops with no `else`. Is that enough, or should it say when there was a
-  choice?
-- Each such `else` can add a level, so 1,000 of them in one `forever` are kept and reported as too
-  deep, though they were built 2 deep. Always choosing the `else` would do the same to an inner loop
-  with 1,000 ways out. Choosing the shallowest reading would recover both, but a common inner loop,
-  with one `leave loop`, would then come back as an `else`. Should it choose that always, only when a
-  script is too deep, or never, as now?
 - A save that begins with a byte-order mark or a damaged heading is refused whole, as the old loader
   did. Should its other scripts be recovered?
 
@@ -25,11 +16,12 @@
 5. A script that was built from blocks is never reported as one whose jumps can't be nested.
 6. Every script in a save comes out once, in its place, whatever is wrong with the others.
 7. The save itself is never changed.
+8. Reading an inner loop as an `else` never loses a script, changes its steps or nests it deeper.
 
 ## Other rules
-- Of the readings that give the same steps, a jump back to the start of a `forever` is a `next turn`,
-  unless it can close an inner `forever` that has a `leave loop`. So an `else` that ends in
-  `next turn` may come back as such an inner loop.
+- An `else` that ends in `next turn` still comes back as an inner loop where README.md's rule doesn't
+  give it back, as when its `if` has no blocks before the `else`, or it's the last of an else-if
+  chain. Each can add a level, so 1,000 of those in one `forever` are kept as too deep.
 - An empty `else` is kept, since it has a step of its own.
 - A damaged script is kept and reported as a tangled one is, and the others are still recovered. The
   old loader refused the whole save. Damage is a name or step that can't be read, a step out of

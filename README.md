@@ -59,6 +59,32 @@ Steps are numbered from 1 in each script. A jump to one past the last step ends 
 END is the step after the block, and ELSE is where B begins. TOP is the loop's test, or the first
 step of a `forever`.
 
+### An `else` or an inner loop
+These have the same steps, so a save can't say which the child built:
+
+    forever                 forever
+      if c                    forever
+        do a                    if c
+      else                        do a
+        do b                      leave loop
+        next turn               end
+      end                       do b
+      do z                    end
+    end                       do z
+                            end
+
+A jump back to the start of a `forever` is read as a `next turn`, unless it can close an inner
+`forever` that has a `leave loop`. That loop is then the first block of the outer one. The `else` that
+ends in `next turn` is printed in its place just when both of these hold:
+- The inner loop has exactly one `leave loop` of its own.
+- That is the last block, but not the only one, of an `if` that has no `else` and lies directly in the
+  inner loop.
+
+The rule holds at every level, so any number of such elses in a row come back side by side. A child
+who did build such an inner loop gets the `else`, which plays the same. The command doesn't say when
+there was a choice. The limit of 1,000 deep is on the blocks that this rule gives.
+
+### Where the code is
 The old module is legacy/flat_saves.py, which runs in a sandbox with no access to your files or the
 network. src/nesting.stet finds the blocks, and src/recovery.stet has them checked.
 
@@ -103,9 +129,11 @@ bytes. Nothing else but tests covers how blocks are turned into text.
 - The old module accepts the printed blocks, so that a script whose blocks were found isn't kept
   after all.
 - Scripts of over 1,000 steps aren't refused as too deep without cause. The tests try 210,000 steps,
-  and each kind of block 1,000 deep. Blocks come back no deeper than they were built, but for one
-  exception, which is in NOTES.md.
-- Which blocks are chosen when several would give the same steps.
+  50,000 elses in a row, and each kind of block 1,000 deep. Blocks come back no deeper than they
+  were built, but for one exception, which is in NOTES.md.
+- Which blocks are chosen when several would give the same steps, and that an `else` is never deeper
+  than the inner loop it replaces. Every script of up to seven steps, and 120,000 random ones, are
+  compared with a model of the rule.
 - If Python dies, only that script is kept, and it's reported as a crash. The test uses a stand-in.
 - If a script needs more memory than the command may use, only that script is kept, and it's reported.
 - A stream that leads to the save is noticed before anything is written.

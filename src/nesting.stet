@@ -15,7 +15,8 @@ import ./flattening {
   flattens_to, is_laid_out, step_count,
 }
 import ./proofs/choices {
-  closes_loop, is_nestable, is_safe_start, is_sealed, seems_to_have_else, starts_with_marked_block,
+  can_end_else, closes_loop, is_else, is_nestable, is_safe_start, is_sealed, seems_to_have_else,
+  starts_with_marked_block,
 }
 import ./proofs/nestable { are_blocks, first_end, is_marked_block }
 import ./steps { Step }
@@ -217,14 +218,17 @@ fn Flat.forever_exit(self, at: Size, end: Size, inside: Loop?) -> Size? {
 // At the very start of a forever loop, a jump back to `top` may be a `next turn`, or may close an
 // inner forever loop that starts there too. It's read as closing one if a jump leaves that loop and
 // nothing else reaches past it. Those steps then stand by themselves, so the choice can't spoil the
-// rest of the script, and there's no need to backtrack. Returns the outermost such loop's exit.
+// rest of the script, and there's no need to backtrack. Returns the exit of the outermost such loop
+// that isn't read as an else instead. The elses cost no recursion, however many are in a row.
 fn Flat.inner_forever_exit(self, top: Size, end: Size) -> Size? {
   require end <= @steps.size
   claim if result is some(exit) { top < exit <= end and @steps[exit - 1] == :jump(top) }
   claim if result is some(exit) { closes_loop(@steps, top, exit) }
-  claim every exit in (result else top) + 1..=end { not closes_loop(@steps, top, exit) }
+  claim every exit in (result else top) + 1..=end {
+    if closes_loop(@steps, top, exit) { can_end_else(@steps, top, exit) }
+  }
 
-  var exit: Size? = none, furthest_jump = top, furthest_test = top
+  var exit: Size? = none, last_closed = top, furthest_jump = top, furthest_test = top
   for at in top..end {
     invariant furthest_jump >= top and furthest_test >= top
     invariant every i in top..at {
@@ -241,9 +245,12 @@ fn Flat.inner_forever_exit(self, top: Size, end: Size) -> Size? {
     }
 
     invariant if exit is some(found) { found <= at and closes_loop(@steps, top, found) }
+    invariant last_closed == top or last_closed <= at and closes_loop(@steps, top, last_closed)
 
-    // No loop has been passed over.
-    invariant every later in (exit else top) + 1..=at { not closes_loop(@steps, top, later) }
+    // No loop has been passed over, unless an else can take its place.
+    invariant every later in (exit else top) + 1..=at {
+      if closes_loop(@steps, top, later) { can_end_else(@steps, top, later) }
+    }
 
     step = @steps[at]
     to = step.target() else continue
@@ -252,9 +259,52 @@ fn Flat.inner_forever_exit(self, top: Size, end: Size) -> Size? {
     } else if to != top {
       furthest_jump = max(furthest_jump, to)
     } else if furthest_jump == at + 1 and furthest_test <= at {
-      exit = at + 1
+      if not @is_read_as_else(top, last_closed, at + 1) { exit = at + 1 }
+      last_closed = at + 1
     }
   }
 
   exit
+}
+
+// Says whether the inner loop from `top` to `exit` gives way to an else, as the first of these does
+// to the second, which has the same steps:
+//
+//   forever { A  if c { B  leave loop }  C }
+//   A  if c { B } else { C  next turn }
+//
+// That has to be the loop's only `leave loop`, and B mustn't be empty. The steps before `start` are
+// already known to stand by themselves, so a row of elses is only looked through once.
+fn Flat.is_read_as_else(self, top: Size, start: Size, exit: Size) -> Bool {
+  require top <= start < exit <= @steps.size and @steps[exit - 1] == :jump(top)
+  claim if result and (start == top or closes_loop(@steps, top, start)) {
+    can_end_else(@steps, top, exit)
+  }
+
+  leave = start + (@steps[start..exit].find(:jump(exit)) else return false)
+  if @steps[leave + 1..exit].has(:jump(exit)) { return false }
+
+  // The `if` ends with that `leave loop`. No block in A holds the `if`, and none in B the leave.
+  test = @last_unless_to.get(leave + 1) else return false
+  if test < start or test + 1 >= leave { return false }
+  if not (@jumps_stop_at(start, test) and @jumps_stop_at(test + 1, leave)) { return false }
+
+  prove if start == top or closes_loop(@steps, top, start) { is_else(@steps, top, test, exit) }
+
+  // A jump back over the `leave loop`, or into the loop from after it, tangles the script. Read as
+  // an else, it would be reported at a step that isn't at fault.
+  for at in max(start, top + 1)..exit {
+    back = @last_jump_back_to.get(at) else continue
+    if at <= leave < back or back >= exit { return false }
+  }
+
+  true
+}
+
+// Says whether no step in the range goes past its end.
+fn Flat.jumps_stop_at(self, start: Size, end: Size) -> Bool {
+  require start <= end <= @steps.size
+  claim result == choices.stops_at(@steps, start, end)
+
+  @steps[start..end].all(step => (step.target() else 0) <= end)
 }

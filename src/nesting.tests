@@ -153,6 +153,21 @@ test "each loop that starts at the same step is judged by itself" {
   expect_recovered([:forever([:forever([plain_else, bare_way_out]), plain_else, z])])
 }
 
+test "a stray jump into such an else is the step that's blamed" {
+  steps = old_flatten([:forever([a, a, plain_else, z, z])])
+  to = each(1..=6)
+  stray: Step = each(:jump(to), :jump_unless("x", to))
+  expect nest(steps[..8] + [stray] + steps[9..]) fails Tangled { at: 8 }
+}
+
+test "a stray jump isn't taken for a loop around the ends of such an else" {
+  choice: List<Step> = [:jump_unless("c", 3), :stop, :jump(6)]
+  expect nest(choice + [:count("3"), :jump(2), :jump(0), :jump(0)]) fails Tangled { at: 4 }
+  expect nest(choice + [:stop, :stop, :jump(0), :count("3"), :jump(5), :jump(0)]) fails Tangled {
+    at: 6,
+  }
+}
+
 // The forever and the choice add two levels to those in its branches.
 fn choice_around(body_depth: Int, else_depth: Int) -> List<Block> {
   choice: Block = :if_else("c", wrapped(0, body_depth), wrapped(0, else_depth) + [:next_turn])

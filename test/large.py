@@ -10,7 +10,7 @@ sys.dont_write_bytecode = True
 sys.path.insert(0, str(Path(__file__).resolve().parent.parent / "legacy"))
 sys.setrecursionlimit(2000)
 
-from flat_saves import Do, Forever, If, Jump, Leave, Repeat, Script, flatten, save
+from flat_saves import Do, Forever, If, Jump, Leave, Next, Repeat, Script, flatten, save
 from stalls import without_stall_notices
 
 
@@ -32,6 +32,11 @@ hop = [Repeat("3", [If("hit", [Leave()], [Do("hop")])])]
 hop_text = "  repeat 3\n    if hit\n      leave loop\n    else\n      do hop\n    end\n  end\n"
 expect([Script("Long", flatten(hop * 30_000))], 0, "script Long\n" + hop_text * 30_000)
 expect([Script("Many", flatten(hop))] * 10_000, 0, ("script Many\n" + hop_text) * 10_000)
+
+dodge = If("hit", [Do("hop")], [Next()])
+dodge_text = "    if hit\n      do hop\n    else\n      next turn\n    end\n"
+elses_text = "script Elses\n  forever\n" + dodge_text * 50_000 + "  end\n"
+expect([Script("Elses", flatten([Forever([dodge] * 50_000)]))], 0, elses_text)
 
 # Loops that all start at the same step are the slowest to tell apart.
 blocks = [Do("hop")] * 10_000

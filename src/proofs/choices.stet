@@ -62,6 +62,40 @@ spec fn stays_before(steps: [Step], start: Int, exit: Int) -> Bool {
   }
 }
 
+// Says whether the only jump to `exit` could skip the else of the choice at `test`. Nothing before
+// the choice goes past it, and nothing in its first branch goes past that jump.
+pub spec fn is_else(steps: [Step], top: Int, test: Int, exit: Int) -> Bool {
+  0 <= top <= test < exit <= steps.size
+    and steps[test] is :jump_unless(_, to)
+    and test + 1 < to < exit
+    and (every at in top..exit {
+      (steps[at] is :jump(after) and after == exit) == (at == to - 1)
+    })
+    and stops_at(steps, top, test)
+    and stops_at(steps, test + 1, to - 1)
+}
+
+pub spec fn can_end_else(steps: [Step], top: Int, exit: Int) -> Bool {
+  any test in top..exit { is_else(steps, top, test, exit) }
+}
+
+// Where such a choice starts.
+spec fn else_test(steps: [Step], top: Int, exit: Int) -> Int {
+  opaque
+
+  claim if can_end_else(steps, top, exit) { is_else(steps, top, result, exit) }
+
+  for test in top..exit {
+    if is_else(steps, top, test, exit) { return test }
+  }
+
+  top
+}
+
+pub spec fn stops_at(steps: [Step], start: Int, end: Int) -> Bool {
+  0 <= start and end <= steps.size and every at in start..end { (steps[at].target() else 0) <= end }
+}
+
 // Tests go forward. Nothing leaves the range, but for jumps to its loop's top or exit.
 spec fn stays_within(steps: [Step], start: Int, end: Int, inside: Loop?) -> Bool {
   0 <= start and end <= steps.size and every at in start..end {
@@ -148,11 +182,73 @@ proof fn move_to_loop(steps: [Step], start: Int, end: Int, from: Loop, into: Loo
   }
 }
 
-// An inner forever loop that's never left can be read as its body and a `next turn`. So the first
-// block needn't be a forever loop that ends after `last`, the last one that a jump leaves.
+// A marked block has a jump to its own end, so it can't hold a step that nothing before goes past.
+proof fn marked_block_stops(steps: [Step], start: Int, after: Int, stop: Int, inside: Loop?) {
+  require is_marked_block(steps, start, after, inside), start < stop, stops_at(steps, start, stop)
+  require stop < steps.size and steps[stop] is :jump(_) | :jump_unless(_, _)
+  require steps[stop] is not :jump(to) or to != after
+  claim after <= stop
+}
+
+// A jump forward that nothing else goes past is a block by itself, so the rest are blocks too.
+proof fn drop_last_jump(steps: [Step], start: Int, last: Int, inside: Loop?) {
+  require start <= last, are_blocks(steps, start, last + 1, inside), stops_at(steps, start, last)
+  require steps[last] is :jump(to) and to > last + 1
+  decreases last - start
+  claim are_blocks(steps, start, last, inside)
+
+  if start == last { return }
+  after = first_end(steps, start, last + 1, inside)
+  if not is_forever(steps, start, after) { marked_block_stops(steps, start, after, last, inside) }
+  prove after <= last
+  drop_last_jump(steps, after, last, inside)
+  one_block(steps, start, after, inside)
+  ranges_join(steps, start, after, last, inside)
+}
+
+// The rest of an inner loop can be read as blocks of the loop around it, which end in an else.
+proof fn read_as_else(steps: [Step], start: Int, test: Int, inner: Loop, around: Loop) {
+  require inner.top == around.top <= start <= test, is_else(steps, inner.top, test, inner.exit)
+  require are_blocks(steps, start, inner.exit - 1, inner), steps[inner.exit - 1] == :jump(inner.top)
+  decreases test - start
+  claim are_blocks(steps, start, test, around), is_marked_block(steps, test, inner.exit, around)
+
+  exit = inner.exit
+  to = steps[test].target() else 0
+  prove steps[to - 1] == :jump(exit)
+  after = first_end(steps, start, exit - 1, inner)
+  if is_forever(steps, start, after) {
+    // It can't hold the choice, whose last step would then leave two loops.
+    blocks_stay_within(steps, start, after - 1, Loop { top: start, exit: after })
+    prove after <= test
+  } else if start < test {
+    marked_block_stops(steps, start, after, test, inner)
+  }
+
+  if start < test {
+    one_block(steps, start, after, inner)
+    move_to_loop(steps, start, after, inner, around)
+    read_as_else(steps, after, test, inner, around)
+    ranges_join(steps, start, after, test, around)
+  } else {
+    prove after == to and are_blocks(steps, test + 1, to, inner)
+    drop_last_jump(steps, test + 1, to - 1, inner)
+    move_to_loop(steps, test + 1, to - 1, inner, around)
+    move_to_loop(steps, to, exit - 1, inner, around)
+    one_block(steps, exit - 1, exit, around)
+    ranges_join(steps, to, exit - 1, exit, around)
+  }
+}
+
+// An inner forever loop that's never left can be read as its body and a `next turn`, and some that
+// are left can be read as an else. So the first block needn't be a forever loop that ends after
+// `last`, the last one that's neither.
 proof fn unwrap_forevers(steps: [Step], after: Int, end: Int, around: Loop, last: Int) {
   require is_block(steps, around.top, after, around), are_blocks(steps, after, end, around)
-  require every exit in last + 1..=end { not closes_loop(steps, around.top, exit) }
+  require every exit in last + 1..=end {
+    if closes_loop(steps, around.top, exit) { can_end_else(steps, around.top, exit) }
+  }
+
   decreases after
   claim any first in around.top + 1..=end {
     (is_marked_block(steps, around.top, first, around)
@@ -164,9 +260,21 @@ proof fn unwrap_forevers(steps: [Step], after: Int, end: Int, around: Loop, last
   if is_marked_block(steps, top, after, around) or after <= last { return }
   inner = Loop { top, exit: after }
   blocks_stay_within(steps, top, after - 1, inner)
-  move_to_loop(steps, top, after - 1, inner, around)
-  first = first_end(steps, top, after - 1, around)
-  ranges_join(steps, first, after - 1, end, around)
+
+  // The blocks up to `middle` are the same in either loop, and one more block ends at `after`.
+  middle = if closes_loop(steps, top, after) { else_test(steps, top, after) } else { after - 1 }
+  if closes_loop(steps, top, after) {
+    read_as_else(steps, top, middle, inner, around)
+  } else {
+    move_to_loop(steps, top, after - 1, inner, around)
+  }
+
+  prove are_blocks(steps, top, middle, around) and is_marked_block(steps, middle, after, around)
+  if middle == top { return }
+  one_block(steps, middle, after, around)
+  ranges_join(steps, middle, after, end, around)
+  first = first_end(steps, top, middle, around)
+  ranges_join(steps, first, middle, end, around)
   unwrap_forevers(steps, first, end, around, last)
 }
 
@@ -204,13 +312,14 @@ proof fn cut_at_next_turn(
   }
 }
 
-// At the top of a loop, it's safe to choose the last inner loop that's left, if there is one.
+// At the top of a loop, it's safe to choose an inner loop that's left, or none, so long as each
+// later one can be read as an else.
 pub proof fn inner_forever_is_safe(steps: [Step], end: Int, around: Loop, found: Size?) {
   require around.top < end < around.exit, are_blocks(steps, around.top, end, around)
   require found is none
     or found is some(exit) and exit <= end and closes_loop(steps, around.top, exit)
   require every exit in (found else around.top) + 1..=end {
-    not closes_loop(steps, around.top, exit)
+    if closes_loop(steps, around.top, exit) { can_end_else(steps, around.top, exit) }
   }
 
   claim is_safe_start(steps, around.top, end, around, found)
