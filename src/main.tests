@@ -1,9 +1,10 @@
 // These tests run the real main on a simulated machine.
-import server/scenarios { CommandResult, read_file, run_command, start_command }
+import server/scenarios { CommandResult, read_file, run_command, start_command, write_file }
 
 const cat = "script Cat\n1 do dance\n2 jump 1\n3 do bow\n"
 const cat_blocks = "script Cat\n  forever\n    do dance\n  end\n  do bow\n"
 const tangled = "script Mouse\r\n1 jump 3\r\n2 do hide\r\n3 do squeak\r\n4 jump 2\r\n"
+const mark = "\u{feff}"
 
 fn with_tool(scene: fn()) {
   scenarios.run(main, autostart: false, files: [("game", cat)], scene)
@@ -57,11 +58,36 @@ test "empty lines before the first script are skipped, and still counted" with s
   })
 }
 
+test "a byte order mark at the very start is skipped" with scenarios {
+  with_tool(() => {
+    expect run_command("", input: "{mark}{cat}") == CommandResult { stdout: cat_blocks }
+    expect run_command("", input: mark + each("", "\n", "\r\n\n")) == CommandResult {}
+
+    write_file("marked", "{mark}{tangled}script Cat\r\n1 do meow\r\n")
+    expect run_command("marked") == CommandResult {
+      exit_code: 1,
+      stdout: "{tangled}script Cat\n  do meow\n",
+      stderr: "unflatten: line 1: \"Mouse\" is kept as steps: its jumps can't be nested, at step 1\n",
+    }
+  })
+}
+
+test "text before the first script is kept and reported, and the rest recovered" with scenarios {
+  save = "\n\nscrpt Cat\n1 do meow\n\nscript Dog\n1 jump 3 unless hungry\n2 do bark\n"
+  with_tool(() => {
+    expect run_command("", input: save) == CommandResult {
+      exit_code: 1,
+      stdout: "scrpt Cat\n1 do meow\n\nscript Dog\n  if hungry\n    do bark\n  end\n",
+      stderr: "unflatten: line 3: the text before the first script is kept as it is\n",
+    }
+  })
+}
+
 test "what isn't a save is refused" with scenarios {
   with_tool(() => {
     expect run_command("x")
       == CommandResult { exit_code: 2, stderr: "unflatten: \"x\": no such file or folder\n" }
-    expect run_command("", input: "\nhello\n{cat}") == CommandResult {
+    expect run_command("", input: each("", mark) + "\nscrpt Cat\n1 do meow\n") == CommandResult {
       exit_code: 2,
       stderr: "unflatten: line 2: a save has to begin with \"script NAME\"\n",
     }
