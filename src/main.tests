@@ -83,6 +83,66 @@ test "text before the first script is kept and reported, and the rest recovered"
   })
 }
 
+// Lines that aren't headings, though most come close.
+type TopLine =
+  | empty
+  | marked
+  | marked_heading
+  | misspelled
+  | indented
+  | bare
+  | returns
+  | other(Text)
+
+fn TopLine.text(self) -> Text {
+  match self {
+    :empty => ""
+    :marked => mark
+    :marked_heading => "{mark}{mark}script Dog"
+    :misspelled => "scrpt Dog"
+    :indented => " script Dog"
+    :bare => "script"
+    :returns => "\r\rscript Dog"
+    :other(text) => "1 do " + text.replace("\n", "\n ")
+  }
+}
+
+test "every script comes out in its place, whatever comes before it" (
+  is_marked: Bool,
+  lines: List<(TopLine, Bool)>,
+) with scenarios {
+  top = (if is_marked { mark } else { "" })
+    + lines.map(((line, has_cr)) => line.text() + if has_cr { "\r\n" } else { "\n" }).join("")
+
+  var kept = top.trim_prefix(mark), line_number = 1
+  while (kept.strip_prefix("\n") else kept.strip_prefix("\r\n")) is some(rest) {
+    kept = rest
+    line_number += 1
+  }
+
+  place = "unflatten: line {line_number}"
+  with_tool(() => {
+    with_scripts = run_command("", input: "{top}{cat}script Dog\n")
+    alone = run_command("", input: top)
+    scripts = "{cat_blocks}script Dog\n"
+    if kept.is_empty() {
+      expect with_scripts == CommandResult { stdout: scripts }
+      expect alone == CommandResult {}
+    } else {
+      expect with_scripts == CommandResult {
+        exit_code: 1,
+        stdout: kept + scripts,
+        stderr: "{place}: the text before the first script is kept as it is\n",
+      }
+
+      expect alone == CommandResult {
+        exit_code: 2,
+        stderr: "{place}: a save has to begin with \"script NAME\"\n",
+      }
+    }
+  })
+}
+
 test "what isn't a save is refused" with scenarios {
   with_tool(() => {
     expect run_command("x")
