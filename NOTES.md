@@ -5,8 +5,6 @@
   made up here, and legacy/flat_saves.py defines them. Do they match the platform's?
 - Could a child leave a slot empty, or type a line break in one? The old module saves such a block
   without complaint, but can't load it, and the command keeps that script as damaged.
-- A save that begins with a byte-order mark or a damaged heading is refused whole, as the old loader
-  did. Should its other scripts be recovered?
 
 ## Rules that must always hold
 1. A recovered script flattens back to exactly the steps that were saved.
@@ -14,7 +12,8 @@
 3. A script that isn't recovered is printed just as it was saved, and is reported.
 4. No block is lost or moved, even one that can never run.
 5. A script that was built from blocks is never reported as one whose jumps can't be nested.
-6. Every script in a save comes out once, in its place, whatever is wrong with the others.
+6. Every script that has a heading comes out once, in its place, whatever comes before it and
+   whatever is wrong with the others.
 7. The save itself is never changed.
 8. Reading an inner loop as an `else` never loses a script, changes its steps or nests it deeper.
 
@@ -26,15 +25,16 @@
 - A damaged script is kept and reported as a tangled one is, and the others are still recovered. The
   old loader refused the whole save. Damage is a name or step that can't be read, a step out of
   order, a jump past the end, or text that isn't UTF-8.
-- A line that doesn't begin with `script` and a space is no heading. So a script whose heading is
-  damaged counts as part of the one before it, and both are kept, with one report.
+- A line that doesn't begin with `script` and a space is no heading. So a later script whose heading
+  is damaged counts as part of the one before it, and both are kept, with one report.
 - A script whose recovered blocks would nest more than 1,000 deep is kept and reported. Python's
   recursion limit kept the old module from saving blocks that deep.
 - If the old module fails on a script, Python dies, or there isn't enough memory to recover it, that
   script is kept and reported, and the others are still recovered. The runtime may print a trace
   before the report. The save itself has to fit in memory.
 - Lines may end in LF or CR LF, and empty lines are ignored. Blocks are printed with LF.
-- An empty save has no scripts, and isn't an error. Any text before the first `script` line is.
+- An empty save has no scripts, and isn't an error. A byte order mark alone, or with only empty lines
+  after it, is an empty save.
 - Names, actions, conditions and counts are any non-empty text without CR or LF. They're never
   interpreted, and are printed as saved, control characters included. Reports escape those.
 - If standard error leads to the save, the command refuses without a message, which would change it.

@@ -35,11 +35,18 @@ script is kept as it was saved, and standard error says:
 
     unflatten: line 12: "Mouse" is kept as steps: its jumps can't be nested, at step 1
 
-The exit code is 0 if every script was recovered, 1 if any was kept as steps, and 3 if output was
-lost. It's 2 if the arguments are wrong, the input isn't a readable save, or standard output or
-standard error leads to the save itself. Don't write `unflatten x > x`, since the shell empties x
-before the command starts. The runtime exits with 102 if the save itself doesn't fit in memory, and
-with 101 if `--help` can't be written.
+One UTF-8 byte order mark at the very start is skipped. Anywhere else it's ordinary text. Other text
+before the first `script` line, such as a script whose heading is damaged, is printed first, byte for
+byte, from its first line that isn't empty. The scripts after it are recovered as usual, and it gets
+one report:
+
+    unflatten: line 3: the text before the first script is kept as it is
+
+The exit code is 0 if everything was recovered, 1 if a script or such text was kept, and 3 if output
+was lost. It's 2 if the arguments are wrong, the input can't be read or has text but no `script` line,
+or standard output or standard error leads to the save itself. Don't write `unflatten x > x`, since
+the shell empties x before the command starts. The runtime exits with 102 if the save itself doesn't
+fit in memory, and with 101 if `--help` can't be written.
 
 ## Blocks and their steps
 Steps are numbered from 1 in each script. A jump to one past the last step ends the script.
@@ -95,8 +102,9 @@ longer proofs are in src/proofs/.
 
 **Proved:**
 - *Reading.* The command reads the file that was named, or else standard input, and writes no file.
-  It refuses what it has read just when there's text before the first `script` line, and otherwise
-  cuts it before each such line and nowhere else. Only empty lines before the first script are dropped.
+  It refuses what it has read just when there's text but no `script` line, and otherwise cuts it
+  before each such line and nowhere else. Only one byte order mark at the very start, and the empty
+  lines before any text, are dropped.
 - *Loading.* A script is loaded just when its bytes spell one out as the old module would, with no
   jump past its end, and it gets that name and those steps. Line endings and empty lines don't count.
 - *Recovering.* The recovered blocks flatten to exactly those steps. They hold all of the actions,
@@ -105,13 +113,14 @@ longer proofs are in src/proofs/.
   has at most 1,000 steps, it's never reported as too deep either. The search for blocks always ends.
   That's for scripts whose name and slots aren't empty, and have no CR or LF.
 - *Printing.* Unless output is lost, every script in the bytes that were read is printed, once and in
-  order. One that isn't recovered is printed byte for byte. Only these and `--help` go to standard
-  output.
+  order. One that isn't recovered is printed byte for byte. So is any text before the first script,
+  which comes first. Only these and `--help` go to standard output.
 - *Reporting.* Each kept script that's printed gets one report, with its line, its name (if that's
   UTF-8) and its reason. The reason is what loading, nesting or the old module really answered for
-  that script, or else its task really was stopped.
-- *The exit code* is 1 if any script was kept and 0 if none was, or else 2 if the input isn't a
-  readable save or a stream was found to lead to it, or 3 if output was lost.
+  that script, or else its task really was stopped. Text before the first script gets one report too,
+  with its first line's number.
+- *The exit code* is 1 if any script or text was kept and 0 if none was, or else 2 if the input isn't
+  a readable save or a stream was found to lead to it, or 3 if output was lost.
 - Each script is loaded, nested, laid out and checked in a task that can be stopped by itself.
 - No index, sum or contract in the command's own code can fail.
 

@@ -11,7 +11,7 @@ import ./blocks
 import ./nesting
 import ./old_module { OldModule }
 import ./recovery
-import ./saves { Saved }
+import ./saves { Preamble, Save, Saved }
 
 // Whatever is done to recover a script is done in a task that can be stopped by itself, so that
 // running out of memory there can't take the other scripts with it.
@@ -97,6 +97,50 @@ fn print_scripts(scripts: [Saved]) -> u8 {
   code
 }
 
+fn print_preamble(preamble: Preamble) -> u8 {
+  // It's printed once, byte for byte, and then reported once with its line, unless output is lost.
+  claim io.write_stdout.calls.size == 1
+  claim before io.write_stdout(output) { output == preamble.bytes }
+  claim fails == (io.write_stdout failed _)
+  claim report.calls.size == if succeeds { 1 } else { 0 }
+  claim before report(_, message) {
+    message == "line {preamble.line_number}: the text before the first script is kept as it is"
+  }
+
+  claim if succeeds { result == 1 }
+
+  io.write_stdout(preamble.bytes)
+  place = "line {preamble.line_number}"
+  report(:some_kept, "{place}: the text before the first script is kept as it is")
+}
+
+// Prints any preamble and then the scripts, and returns the exit code.
+fn print_save(save: Save) -> u8 {
+  claim never uses io.write_stdout except [print_preamble, print_scripts]
+  claim never uses Log except [print_preamble, print_scripts]
+
+  // Each is printed once, and the preamble comes first.
+  claim print_preamble.calls.size == if save.preamble is none { 0 } else { 1 }
+  claim before print_preamble(preamble) { save.preamble == preamble and print_scripts never called }
+  claim before print_scripts(scripts) { scripts == save.scripts }
+  claim if succeeds { print_scripts.calls.size == 1 }
+  claim print_scripts.calls.size <= 1
+
+  // It fails if any output is lost, and for no other reason. A preamble counts as something kept.
+  claim fails == (print_preamble failed _ or print_scripts failed _)
+  claim every print_scripts returned code {
+    succeeds and result == if save.preamble is none { code } else { 1 }
+  }
+
+  code = if save.preamble is some(preamble) {
+    print_preamble(preamble)
+  } else {
+    Exit.all_recovered.code
+  }
+
+  max(code, print_scripts(save.scripts))
+}
+
 // Says whether a stream goes to the file that the save is read from, as in `unflatten x >> x`. A
 // terminal may be both input and output, so only a regular file counts.
 fn leads_to_save(stream: Path, save: Path?) -> Bool {
@@ -116,10 +160,10 @@ spec fn is_unreadable() -> Bool {
 }
 
 fn main() -> u8 {
-  // The save is only read. Nothing is printed but its scripts, reports and the command's usage.
+  // The save is only read. Nothing is printed but its parts, reports and the command's usage.
   claim never uses files except [files.read]
   claim never uses Stdout except [io.write_stdout, cli.read, cli.report]
-  claim never uses io.write_stdout except [print_scripts]
+  claim never uses io.write_stdout except [print_save]
   claim never uses Log except [report, cli.report]
 
   // It's the command's own streams that are compared with the save.
@@ -139,20 +183,20 @@ fn main() -> u8 {
       and any io.reader_or_stdin returned opened { identical(reader, opened) }
   }
 
-  // All the scripts of the bytes that were read are printed, and only once.
-  claim before print_scripts(scripts) {
-    last io.Reader.read_all returned bytes and saves.split(bytes) == scripts
+  // What's printed is the save in the bytes that were read, and only once.
+  claim before print_save(save) {
+    last io.Reader.read_all returned bytes and saves.split(bytes) == save
   }
 
-  claim print_scripts.calls.size <= 1
+  claim print_save.calls.size <= 1
 
   // Only a bad command line, a failed read, a refused save or a stream that leads to the save keeps
   // that from happening.
-  claim print_scripts called or cli.read failed _ or is_unreadable() or leads_to_save returned true
+  claim print_save called or cli.read failed _ or is_unreadable() or leads_to_save returned true
 
   // The exit code says how it went.
-  claim every print_scripts returned code { result == code }
-  claim if print_scripts failed _ { result == 3 }
+  claim every print_save returned code { result == code }
+  claim if print_save failed _ { result == 3 }
   claim if is_unreadable() or leads_to_save returned true { result == 2 }
 
   options = cli.read<Options>("unflatten") catch e { return cli.report(e) }
@@ -163,9 +207,9 @@ fn main() -> u8 {
   }
 
   bytes = io.reader_or_stdin(path).read_all() catch e { return report(:refused, "{e}") }
-  scripts = saves.split(bytes) catch e {
+  save = saves.split(bytes) catch e {
     return report(:refused, "line {e.line_number}: a save has to begin with \"script NAME\"")
   }
 
-  print_scripts(scripts) catch e { report(:output_lost, "the output is incomplete: {e}") }
+  print_save(save) catch e { report(:output_lost, "the output is incomplete: {e}") }
 }

@@ -3,7 +3,7 @@ import ./old_module { OldModule }
 import ./saves
 
 fn old_flatten(blocks: [Block]) -> List<Step> {
-  saves.split(OldModule.flatten(outline("Cat", blocks)))[0].load().steps
+  saves.split(OldModule.flatten(outline("Cat", blocks))).scripts[0].load().steps
 }
 
 fn expect_recovered(blocks: [Block]) { expect nest(old_flatten(blocks)) == blocks }

@@ -50,7 +50,7 @@ CrashingModule is OldModule {
 test "a script is kept if Python dies, and the next is still recovered"
     with OldModule = CrashingModule {} {
   sim.allow_panics(1)
-  outcomes = saves.split("{dance}\nscript Dog\n1 stop\n").map(script => recover(script))
+  outcomes = saves.split("{dance}\nscript Dog\n1 stop\n").scripts.map(script => recover(script))
   expect outcomes == [
     kept("{dance}\n", :old_module_crashed),
     Outcome { output: "script Dog\n  stop\n".bytes, problem: none },
@@ -81,7 +81,7 @@ test "blocks are recovered up to 1,000 deep" {
 
 test "a save that's cut off inside a character loses only its last script" {
   save = "script Cat\n1 stop\nscript Dog\n1 do say é".bytes
-  outcomes = saves.split(save[..save.size - 1]).map(script => recover(script))
+  outcomes = saves.split(save[..save.size - 1]).scripts.map(script => recover(script))
   expect outcomes[0].problem is none
   expect outcomes[1] == kept(
     concat(["script Dog\n1 do say ", [0xc3]]),

@@ -279,7 +279,7 @@ test "what the old module saves is recovered, and the model agrees with it" (see
   var rng = random.new(seed)
   blocks = random_blocks(edit rng, 6, false)
   save = OldModule.flatten(outline("Cat", blocks))
-  steps = saves.split(save)[0].load().steps
+  steps = saves.split(save).scripts[0].load().steps
   expect steps == flatten(blocks)
   expect OldModule.flatten(outline("Cat", nest(steps))) == save
 }

@@ -2,6 +2,11 @@
 // saves.stet. A line here includes its line ending.
 import ./steps { Step }
 
+// The input without the one UTF-8 byte order mark that it may begin with.
+pub spec fn unmarked(input: [u8]) -> [u8] {
+  if input.size >= 3 and input[..3] == [0xef, 0xbb, 0xbf] { input[3..] } else { input }
+}
+
 pub spec fn is_heading(line: [u8]) -> Bool { line.starts_with("script ") }
 
 // Only a save's last line can lack its LF.

@@ -4,18 +4,24 @@ part proofs/saves
 
 import ./save_text {
   content, contents, spell_out, spelled, heading_indexes, is_empty_line, is_heading, joined,
-  stray_line, tidied,
+  stray_line, tidied, unmarked,
 }
 import ./steps { Label, Step }
 
 const heading = "script "
+const byte_order_mark = "\u{feff}"
+
+pub data Save { preamble: Preamble?, scripts: List<Saved> }
+
+// The text before the first heading, byte for byte, from its first line that isn't empty.
+pub data Preamble { line_number: Size, bytes: List<u8> }
 
 // One script's part of a save, byte for byte, from its heading up to the next one.
 pub data Saved { line_number: Size, bytes: List<u8> } where bytes.starts_with(heading)
 
 pub data Script { name: Label, steps: List<Step> }
 
-// This line comes before the first heading.
+// There's text on this line, and no heading anywhere.
 pub data NotASave { line_number: Int }
 
 pub table Damage | message: Str {
@@ -46,49 +52,81 @@ spec fn are_cut_from(scripts: [Saved], lines: [[u8]]) -> Bool {
   }
 }
 
-pub fn split(save: [u8]) -> List<Saved> {
-  spec save_lines = save.split_inclusive('\n')
+pub fn split(input: [u8]) -> Save {
+  spec save_lines = unmarked(input).split_inclusive('\n')
   spec skipped = save_lines.find_where(line => not is_empty_line(line)) else save_lines.size
+  spec first_heading = save_lines.find_where(line => is_heading(line))
 
-  // A save is refused only if there's text before its first heading, and that line is named.
-  claim match stray_line(save_lines) {
-    some(index) => fails NotASave { line_number: index + 1 }
-    none => succeeds
+  // A save is refused only if it has text but no heading, and its first text is named.
+  claim if first_heading is none and stray_line(save_lines) is some(index) {
+    fails NotASave { line_number: index + 1 }
+  } else {
+    succeeds
+  }
+
+  // There's a preamble just when there's text before the first heading, and it runs up to that.
+  claim if succeeds {
+    match stray_line(save_lines) {
+      some(index) => {
+        result.preamble is some(text)
+          and text.line_number == index + 1
+          and first_heading is some(end)
+          and text.bytes == joined(save_lines[index..end])
+      }
+      none => result.preamble is none
+    }
   }
 
   // There's a script for each heading, which has that line and all that follow up to the next one.
   claim if succeeds {
-    result.map(script => script.line_number - 1) == heading_indexes(save_lines)
-      and are_cut_from(result, save_lines)
+    result.scripts.map(script => script.line_number - 1) == heading_indexes(save_lines)
+      and are_cut_from(result.scripts, save_lines)
   }
 
-  // The scripts add up to the whole save, apart from any empty lines before the first.
+  // The parts add up to the whole save, apart from a mark and any empty lines at its start.
   claim if succeeds {
-    joined(save_lines[..skipped]) + result.flat_map(script => script.bytes) == save
+    joined(save_lines[..skipped])
+        + (result.preamble?.bytes else [])
+        + result.scripts.flat_map(script => script.bytes)
+      == unmarked(input)
   }
 
-  var scripts = List<Saved>()
+  save = input.strip_prefix(byte_order_mark) else input
+  prove save == unmarked(input)
   lines = save.split_inclusive('\n')
   prove lines.flat_map(line => line) == save
-  for index, line in lines {
-    invariant if scripts.is_empty() {
-      index <= skipped
-    } else {
-      skipped < index and is_heading(lines[skipped])
-    }
+  preamble = preamble_in(lines)
+  Save { preamble, scripts: scripts_in(lines) }
+}
 
+fn preamble_in(lines: [[u8]]) -> Preamble? {
+  start = try lines.find_where(line => not without_line_end(line).is_empty())
+  end = lines.find_where(line => line.starts_with(heading))
+    else fail NotASave { line_number: start + 1 }
+  if start == end { return none }
+
+  Preamble { line_number: start + 1, bytes: lines[start..end].flat_map(line => copy line) }
+}
+
+fn scripts_in(lines: [[u8]]) -> List<Saved> {
+  spec first = lines.find_where(line => is_heading(line)) else lines.size
+  claim result.map(script => script.line_number - 1) == heading_indexes(lines)
+  claim are_cut_from(result, lines)
+  claim joined(lines[..first]) + result.flat_map(script => script.bytes) == joined(lines)
+
+  var scripts = List<Saved>()
+  for index, line in lines {
+    invariant scripts.is_empty() == (index <= first)
     invariant scripts.map(script => script.line_number - 1)
       == range_list(0, index).filter(at => is_heading(lines[at]))
     invariant are_cut_from(scripts, lines[..index])
-    invariant joined(lines[..min(skipped, index)]) + scripts.flat_map(script => script.bytes)
+    invariant joined(lines[..min(first, index)]) + scripts.flat_map(script => script.bytes)
       == joined(lines[..index])
 
     if line.starts_with(heading) {
       scripts.push(Saved { line_number: index + 1, bytes: line })
     } else if edit scripts.last() is some(script) {
       script.bytes.extend(line)
-    } else if not without_line_end(line).is_empty() {
-      fail NotASave { line_number: index + 1 }
     }
   }
 

@@ -13,7 +13,12 @@ const every_step = """
 
   """
 
-fn load_all(save: Str) -> List<Script> { split(save).map(saved => saved.load()) }
+// The old loader refuses a whole save for a preamble, as it does for a damaged script.
+fn load_all(text: Str) -> List<Script> {
+  save = split(text)
+  if save.preamble is some(preamble) { fail NotASave { line_number: preamble.line_number } }
+  save.scripts.map(saved => saved.load())
+}
 
 // Both loaders have to give the same scripts, or both refuse the save.
 fn expect_same_as_old_loader(save: Str) {
@@ -47,43 +52,61 @@ test "any text in a name or a step loads as it did" (name: Text, text: Text) {
 }
 
 test "damage is found on its line of the save" {
-  scripts = split("\nscript a\n\n2 stop\nscript b\n1 fly\nscript c\n1 jump 3\nscript \n")
+  scripts = split("\nscript a\n\n2 stop\nscript b\n1 fly\nscript c\n1 jump 3\nscript \n").scripts
   expect scripts[0].load() fails Damaged { line_number: 4, damage: :bad_number }
   expect scripts[1].load() fails Damaged { line_number: 6, damage: :bad_step }
   expect scripts[2].load() fails Damaged { line_number: 8, damage: :jump_past_end }
   expect scripts[3].load() fails Damaged { line_number: 9, damage: :bad_name }
-  expect split("\n1 stop\nscript a\n") fails NotASave { line_number: 2 }
+  expect split("\n1 stop\nscrpt a\n") fails NotASave { line_number: 2 }
 }
 
 test "splitting a save loses nothing" (pieces: List<Text>) {
   save = "script " + pieces.join(each("\n", "\nscript "))
-  expect split(save).map(saved => saved.bytes).flatten() == save.bytes
+  expect split(save).scripts.map(saved => saved.bytes).flatten() == save.bytes
 }
 
 test "a save is cut before each heading and nowhere else" {
   first = "script a\r\n1 do script b\n script c\nscript\n\rscript d\n\n"
-  expect split("\n\r\n{first}script \nscript e") == [
+  expect split("\n\r\n{first}script \nscript e").scripts == [
     Saved { line_number: 3, bytes: first.bytes },
     Saved { line_number: 9, bytes: "script \n".bytes },
     Saved { line_number: 10, bytes: "script e".bytes },
   ]
 }
 
-test "only empty lines may come before the first script" {
-  expect split(each("", "\n", "\r", "\n\r\n\r")) == []
-  expect split("\r\n{each(" ", "\r\r", "script", "\u{feff}script a")}\nscript b\n") fails NotASave {
-    line_number: 2,
+test "a mark and empty lines alone are an empty save" {
+  expect split(each("", "\u{feff}") + each("", "\n", "\r", "\n\r\n\r"))
+    == Save { preamble: none, scripts: [] }
+}
+
+test "any other bytes before the first script are a preamble, or else no save" {
+  line: [u8] = each(" ", "\r\r", "script", "\u{feff}script a", [0xef, 0xbb], [0xff, 0])
+  text = concat([line, "\r\n\n"])
+  expect split(concat(["\r\n", text, "script b\n"])) == Save {
+    preamble: Preamble { line_number: 2, bytes: text },
+    scripts: [Saved { line_number: 4, bytes: "script b\n".bytes }],
   }
+
+  expect split(concat(["\r\n", text])) fails NotASave { line_number: 2 }
+}
+
+test "only one whole mark is skipped, and only at the very start" {
+  expect split("\u{feff}\u{feff}script a\nscript b\n").preamble?.bytes == "\u{feff}script a\n".bytes
+  expect split(concat([[0xef, 0xbb], "script a\n"])) fails NotASave { line_number: 1 }
+
+  two_saves = "script a\n\u{feff}script b\n"
+  expect split("\u{feff}{two_saves}")
+    == Save { preamble: none, scripts: [Saved { line_number: 1, bytes: two_saves.bytes }] }
 }
 
 test "the text that's checked differs from the save only in its line endings and empty lines" {
-  scripts = split("script  a \r\n\r\n1 do  b\t\n\n \n\r\r\n2 stop\r")
+  scripts = split("script  a \r\n\r\n1 do  b\t\n\n \n\r\r\n2 stop\r").scripts
   expect scripts[0].as_written() == "script  a \n1 do  b\t\n \n\r\n2 stop\n"
   expect scripts[0].name() == " a "
 }
 
 test "a script whose heading is lost becomes damage in the one before it" {
-  scripts = split("script a\n1 stop\nscrip b\n1 stop\nscript c\n")
+  scripts = split("script a\n1 stop\nscrip b\n1 stop\nscript c\n").scripts
   expect scripts.map(script => script.name()) == ["a", "c"]
   expect scripts[0].load() fails Damaged { line_number: 3, damage: :bad_number }
 }
