@@ -1,10 +1,7 @@
 # Notes
 
 ## Open questions
-- SPEC.md gives no format for saves and no list of blocks, and no real save came with it. Both are
-  made up here, and legacy/flat_saves.py defines them. Do they match the platform's?
-- Could a child leave a slot empty, or type a line break in one? The old module saves such a block
-  without complaint, but can't load it, and the command keeps that script as damaged.
+None.
 
 ## Rules that must always hold
 1. A recovered script flattens back to exactly the steps that were saved.
@@ -18,6 +15,7 @@
 8. Reading an inner loop as an `else` never loses a script, changes its steps or nests it deeper.
 
 ## Other rules
+- legacy/flat_saves.py defines the platform's format and blocks.
 - An `else` that ends in `next turn` still comes back as an inner loop where README.md's rule doesn't
   give it back, as when its `if` has no blocks before the `else`, or it's the last of an else-if
   chain. Each can add a level, so 1,000 of those in one `forever` are kept as too deep.
@@ -25,6 +23,8 @@
 - A damaged script is kept and reported as a tangled one is, and the others are still recovered. The
   old loader refused the whole save. Damage is a name or step that can't be read, a step out of
   order, a jump past the end, or text that isn't UTF-8.
+- What the old loader can't load is damaged. So a script with an empty slot or a typed line break is
+  kept and reported, though the old module would save it.
 - A line that doesn't begin with `script` and a space is no heading. So a later script whose heading
   is damaged counts as part of the one before it, and both are kept, with one report.
 - A script whose recovered blocks would nest more than 1,000 deep is kept and reported. Python's
