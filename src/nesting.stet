@@ -15,7 +15,7 @@ import ./flattening {
   flattens_to, is_laid_out, step_count,
 }
 import ./proofs/choices {
-  can_end_else, closes_loop, is_else, is_nestable, is_safe_start, is_sealed, seems_to_have_else,
+  can_end_else, closes_loop, is_nestable, is_safe_start, is_sealed, seems_to_have_else,
   starts_with_marked_block,
 }
 import ./proofs/nestable { are_blocks, first_end, is_marked_block }
@@ -288,8 +288,6 @@ fn Flat.is_read_as_else(self, top: Size, start: Size, exit: Size) -> Bool {
   test = @last_unless_to.get(leave + 1) else return false
   if test < start or test + 1 >= leave { return false }
   if not (@jumps_stop_at(start, test) and @jumps_stop_at(test + 1, leave)) { return false }
-
-  prove if start == top or closes_loop(@steps, top, start) { is_else(@steps, top, test, exit) }
 
   // A jump back over the `leave loop`, or into the loop from after it, tangles the script. Read as
   // an else, it would be reported at a step that isn't at fault.

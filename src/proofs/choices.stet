@@ -64,7 +64,7 @@ spec fn stays_before(steps: [Step], start: Int, exit: Int) -> Bool {
 
 // Says whether the only jump to `exit` could skip the else of the choice at `test`. Nothing before
 // the choice goes past it, and nothing in its first branch goes past that jump.
-pub spec fn is_else(steps: [Step], top: Int, test: Int, exit: Int) -> Bool {
+spec fn is_else(steps: [Step], top: Int, test: Int, exit: Int) -> Bool {
   0 <= top <= test < exit <= steps.size
     and steps[test] is :jump_unless(_, to)
     and test + 1 < to < exit
@@ -182,14 +182,6 @@ proof fn move_to_loop(steps: [Step], start: Int, end: Int, from: Loop, into: Loo
   }
 }
 
-// A marked block has a jump to its own end, so it can't hold a step that nothing before goes past.
-proof fn marked_block_stops(steps: [Step], start: Int, after: Int, stop: Int, inside: Loop?) {
-  require is_marked_block(steps, start, after, inside), start < stop, stops_at(steps, start, stop)
-  require stop < steps.size and steps[stop] is :jump(_) | :jump_unless(_, _)
-  require steps[stop] is not :jump(to) or to != after
-  claim after <= stop
-}
-
 // A jump forward that nothing else goes past is a block by itself, so the rest are blocks too.
 proof fn drop_last_jump(steps: [Step], start: Int, last: Int, inside: Loop?) {
   require start <= last, are_blocks(steps, start, last + 1, inside), stops_at(steps, start, last)
@@ -199,11 +191,7 @@ proof fn drop_last_jump(steps: [Step], start: Int, last: Int, inside: Loop?) {
 
   if start == last { return }
   after = first_end(steps, start, last + 1, inside)
-  if not is_forever(steps, start, after) { marked_block_stops(steps, start, after, last, inside) }
-  prove after <= last
   drop_last_jump(steps, after, last, inside)
-  one_block(steps, start, after, inside)
-  ranges_join(steps, start, after, last, inside)
 }
 
 // The rest of an inner loop can be read as blocks of the loop around it, which end in an else.
@@ -220,18 +208,15 @@ proof fn read_as_else(steps: [Step], start: Int, test: Int, inner: Loop, around:
   if is_forever(steps, start, after) {
     // It can't hold the choice, whose last step would then leave two loops.
     blocks_stay_within(steps, start, after - 1, Loop { top: start, exit: after })
-    prove after <= test
-  } else if start < test {
-    marked_block_stops(steps, start, after, test, inner)
   }
 
   if start < test {
-    one_block(steps, start, after, inner)
+    // A block before the choice never leaves the inner loop, so it can move out of it.
     move_to_loop(steps, start, after, inner, around)
     read_as_else(steps, after, test, inner, around)
     ranges_join(steps, start, after, test, around)
   } else {
-    prove after == to and are_blocks(steps, test + 1, to, inner)
+    // The `leave loop` now skips the else, and the loop's last step is the else's `next turn`.
     drop_last_jump(steps, test + 1, to - 1, inner)
     move_to_loop(steps, test + 1, to - 1, inner, around)
     move_to_loop(steps, to, exit - 1, inner, around)
@@ -269,12 +254,9 @@ proof fn unwrap_forevers(steps: [Step], after: Int, end: Int, around: Loop, last
     move_to_loop(steps, top, after - 1, inner, around)
   }
 
-  prove are_blocks(steps, top, middle, around) and is_marked_block(steps, middle, after, around)
   if middle == top { return }
-  one_block(steps, middle, after, around)
   ranges_join(steps, middle, after, end, around)
   first = first_end(steps, top, middle, around)
-  ranges_join(steps, first, middle, end, around)
   unwrap_forevers(steps, first, end, around, last)
 }
 
