@@ -1,18 +1,25 @@
 # Notes
 
 ## Open questions
-None.
+- What should `--flatten` say of a script in steps that there isn't enough memory to load? Only a
+  damaged one is meant to be reported, but exit code 0 promises that the old loader can load it (rule
+  11), and that isn't known. For now it's copied, reported as kept as steps, and the exit code is 1.
 
 ## Rules that must always hold
 1. A recovered script flattens back to exactly the steps that were saved.
-2. No blocks are printed until the old module has flattened them and got the saved steps.
-3. A script that isn't recovered is printed just as it was saved, and is reported.
+2. No recovered blocks are printed until the old module has flattened them and got the saved steps.
+3. In recovery, a script that isn't recovered is printed just as it was saved, and is reported.
 4. No block is lost or moved, even one that can never run.
 5. A script that was built from blocks is never reported as one whose jumps can't be nested.
 6. Every script that has a heading comes out once, in its place, whatever comes before it and
    whatever is wrong with the others.
-7. The save itself is never changed.
+7. The input itself is never changed, whether it's a save or blocks.
 8. Reading an inner loop as an `else` never loses a script, changes its steps or nests it deeper.
+9. Every script that's flattened can be recovered again. Every other is printed just as it was given.
+10. Recovering a save that the old loader can load, and flattening the result unedited, gives that
+    save back, apart from line endings and empty lines.
+11. If `--flatten` exits 0, the old loader can load all that it printed.
+12. What a child meant is never guessed. A script with a mistake isn't flattened.
 
 ## Other rules
 - legacy/flat_saves.py defines the platform's format and blocks.
@@ -39,3 +46,14 @@ None.
   interpreted, and are printed as saved, control characters included. Reports escape those.
 - If standard error leads to the save, the command refuses without a message, which would change it.
 - Two scripts may have the same name.
+- A line of only spaces and tabs is skipped only among blocks, and isn't an empty line. Before the
+  first heading it's text that's kept. Straight after a heading it makes the script blocks, so a step
+  that follows it can't be read.
+- An indented or misspelled heading among blocks is a line that can't be read, in the script before it.
+- Words are lower case, and only one space parts them: `Stop`, `leave  loop` and `do` followed by a tab
+  can't be read. A slot may be all spaces.
+- `--flatten` recovers each script's new steps before it prints them. If the old module fails, Python
+  dies or memory runs out during that, the script is kept as blocks with that reason, in recovery's
+  words. If recovery keeps them for any other reason, its steps couldn't be opened again.
+- Blocks that differ only in indentation, skipped lines or line endings aren't "other blocks".
+- Messages call the input a save, and the operand SAVE, with `--flatten` too.
