@@ -48,7 +48,7 @@ fn report(exit: Exit, message: Str) -> u8 {
 }
 
 spec fn kept_count() -> Int {
-  recovery.recover.calls.count(call => call.result?.problem is not none)
+  recovery.recover.calls.count(call => call.result?.notice is not none)
 }
 
 // Prints the scripts in order, reports each one that's kept as steps, and returns the exit code.
@@ -68,11 +68,9 @@ fn print_scripts(scripts: [Saved]) -> u8 {
   // A report has the line, name and reason of the script that was just kept, and isn't repeated.
   claim before report(_, message) {
     last recovery.recover(script) returned outcome
-      and outcome.problem is some(problem)
+      and outcome.notice is some(notice)
       and report.calls.size + 1 == kept_count()
-      and message
-        == "line {script.line_number}: \"{script.name()}\" is kept as steps: "
-          + problem.explanation()
+      and message == "line {script.line_number}: \"{script.name()}\" " + notice.wording()
   }
 
   // There's a report for each script that's kept, and the exit code says whether there were any.
@@ -88,9 +86,9 @@ fn print_scripts(scripts: [Saved]) -> u8 {
 
     outcome = recovery.recover(script)
     io.write_stdout(outcome.output)
-    if outcome.problem is some(problem) {
+    if outcome.notice is some(notice) {
       place = "line {script.line_number}: \"{script.name()}\""
-      code = report(:some_kept, "{place} is kept as steps: {problem.explanation()}")
+      code = report(:some_kept, "{place} {notice.wording()}")
     }
   }
 

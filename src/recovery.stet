@@ -6,35 +6,25 @@ import ./blocks { Block }
 import ./flattening { actions_in_blocks, actions_in_steps, flattens_to }
 import ./nesting { Tangled }
 import ./old_module { OldModule }
+import ./outcomes { Outcome, Problem }
 import ./save_text { tidied }
 import ./saves { Damaged, Saved, Script }
 
-// Why a script was kept as steps.
-pub type Problem =
-  | damaged(Damaged)
-  | tangled(Tangled)
-  | too_deep
-  | different_steps
-  | old_module_failed(glue.LibraryError)
-  | old_module_crashed
-  | out_of_memory
-
-// What to print for a script. It has a problem if it was kept as steps.
-pub data Outcome { output: List<u8>, problem: Problem? }
-
 pub fn recover(saved: Saved) -> Outcome {
-  // A script that isn't recovered is kept byte for byte.
-  claim if result.problem is not none { result.output == saved.bytes }
+  // A script that isn't recovered is kept as steps, byte for byte.
+  claim if result.notice is some(notice) {
+    notice is :kept_as_steps(_) and result.output == saved.bytes
+  }
 
   // Otherwise the old module was given this very output, and gave back the saved script.
-  claim if result.problem is none {
+  claim if result.notice is none {
     any OldModule.flatten(outline) returned flattened {
       outline.bytes == result.output and flattened == tidied(saved.bytes.split_inclusive('\n'))
     }
   }
 
   // That output is the outline of blocks that have the very steps and actions that were saved.
-  claim if result.problem is none {
+  claim if result.notice is none {
     any blocks.outline(name, nested) returned outline {
       outline.bytes == result.output
         and saved.load() returns script
@@ -45,24 +35,24 @@ pub fn recover(saved: Saved) -> Outcome {
   }
 
   // The reason that's given for keeping a script is what really went wrong with it.
-  claim if result.problem is some(:damaged(damaged)) { saved.load() fails damaged }
-  claim if result.problem is some(:tangled(tangled)) {
+  claim if result.problem() is some(:damaged(damaged)) { saved.load() fails damaged }
+  claim if result.problem() is some(:tangled(tangled)) {
     nesting.nest(saved.load().steps) fails Tangled { at: tangled.at }
   }
 
-  claim if result.problem is some(:too_deep) { nesting.nest(saved.load().steps) fails TooDeep {} }
-  claim if result.problem is some(:different_steps) {
+  claim if result.problem() is some(:too_deep) { nesting.nest(saved.load().steps) fails TooDeep {} }
+  claim if result.problem() is some(:different_steps) {
     any OldModule.flatten(_) returned flattened {
       flattened != tidied(saved.bytes.split_inclusive('\n'))
     }
   }
 
-  claim if result.problem is some(:old_module_failed(error)) { OldModule.flatten failed error }
-  claim if result.problem is some(:out_of_memory) {
+  claim if result.problem() is some(:old_module_failed(error)) { OldModule.flatten failed error }
+  claim if result.problem() is some(:out_of_memory) {
     in_own_task failed tasks.StopReport { reason: :memory, .. }
   }
 
-  claim if result.problem is some(:old_module_crashed) {
+  claim if result.problem() is some(:old_module_crashed) {
     in_own_task failed tasks.StopReport { .. }
   }
 
@@ -81,8 +71,8 @@ pub fn recover(saved: Saved) -> Outcome {
   claim every script: Script {
     every built: List<Block> {
       if saved.holds(script) and flattens_to(built, script.steps) {
-        result.problem is not some(:damaged(_) | :tangled(_))
-          and (script.steps.size > 1000 or result.problem is not some(:too_deep))
+        result.problem() is not some(:damaged(_) | :tangled(_))
+          and (script.steps.size > 1000 or result.problem() is not some(:too_deep))
       }
     }
   }
@@ -94,10 +84,10 @@ pub fn recover(saved: Saved) -> Outcome {
       tasks.StopReport(_) => :old_module_crashed  // No other call there can panic.
     }
 
-    return Outcome { output: saved.bytes, problem }
+    return Outcome { output: saved.bytes, notice: :kept_as_steps(problem) }
   }
 
-  Outcome { output: outline.bytes, problem: none }
+  Outcome { output: outline.bytes, notice: none }
 }
 
 // A script's blocks can take far more memory than its steps, and if Python dies, the call panics.
@@ -122,19 +112,4 @@ fn checked_outline(saved: Saved) -> Text {
   if flattened != original { fail Problem.different_steps }
 
   outline
-}
-
-pub fn Problem.explanation(self) -> Text {
-  match self {
-    :damaged(damaged) => "{damaged.damage.message}, on line {damaged.line_number}"
-    :tangled(tangled) => "its jumps can't be nested, at step {tangled.at + 1}"
-    :too_deep => {
-      limit = nesting.max_nesting.with_commas()
-      "the blocks that were found for it are nested more than {limit} deep"
-    }
-    :different_steps => "the old module flattened its blocks to different steps"
-    :old_module_failed(e) => "the old module couldn't flatten its blocks: {e.message}"
-    :old_module_crashed => "the old module crashed while it flattened its blocks"
-    :out_of_memory => "there isn't enough memory to recover it"
-  }
 }

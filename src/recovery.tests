@@ -2,13 +2,15 @@ import sim
 
 fn saved(text: [u8]) -> Saved { Saved { line_number: 1, bytes: text } }
 
-fn kept(text: [u8], problem: Problem) -> Outcome { Outcome { output: text, problem } }
+fn kept(text: [u8], problem: Problem) -> Outcome {
+  Outcome { output: text, notice: :kept_as_steps(problem) }
+}
 
 const dance = "script Cat\r\n1 do dance\r\n\r\n2 jump 1"
 
 test "a script's blocks are given once the old module has flattened them" {
   outline = "script Cat\n  forever\n    do dance\n  end\n"
-  expect recover(saved(dance)) == Outcome { output: outline.bytes, problem: none }
+  expect recover(saved(dance)) == Outcome { output: outline.bytes, notice: none }
   expect OldModule.flatten.calls.map(call => call.args.outline) == [outline]
 }
 
@@ -53,9 +55,9 @@ test "a script is kept if Python dies, and the next is still recovered"
   outcomes = saves.split("{dance}\nscript Dog\n1 stop\n").scripts.map(script => recover(script))
   expect outcomes == [
     kept("{dance}\n", :old_module_crashed),
-    Outcome { output: "script Dog\n  stop\n".bytes, problem: none },
+    Outcome { output: "script Dog\n  stop\n".bytes, notice: none },
   ]
-  expect outcomes[0].problem?.explanation()
+  expect outcomes[0].problem()?.explanation()
     == "the old module crashed while it flattened its blocks"
 }
 
@@ -75,21 +77,21 @@ fn nested_choices(depth: Int) -> Text {
 }
 
 test "blocks are recovered up to 1,000 deep" {
-  expect recover(saved(nested_choices(1000))).problem is none
+  expect recover(saved(nested_choices(1000))).notice is none
   expect recover(saved(nested_choices(1001))) == kept(nested_choices(1001), :too_deep)
 }
 
 test "a save that's cut off inside a character loses only its last script" {
   save = "script Cat\n1 stop\nscript Dog\n1 do say é".bytes
   outcomes = saves.split(save[..save.size - 1]).scripts.map(script => recover(script))
-  expect outcomes[0].problem is none
+  expect outcomes[0].notice is none
   expect outcomes[1] == kept(
     concat(["script Dog\n1 do say ", [0xc3]]),
     :damaged(Damaged { line_number: 4, damage: :not_utf8 }),
   )
 }
 
-fn reason(text: [u8]) -> Text? { recover(saved(text)).problem?.explanation() }
+fn reason(text: [u8]) -> Text? { recover(saved(text)).problem()?.explanation() }
 
 test "each reason for keeping a script is put into its own words" {
   expect reason(concat(["script a\n\n1 do ", [0xff]])) == "its text isn't UTF-8, on line 3"
