@@ -2,6 +2,7 @@
 // large ones, against plain models of the old module's `flatten` and of which blocks are chosen.
 import random
 import ./blocks { Block, outline }
+import ./edits
 import ./nesting { nest }
 import ./old_module { OldModule }
 import ./saves
@@ -282,6 +283,12 @@ test "what the old module saves is recovered, and the model agrees with it" (see
   steps = saves.split(save).scripts[0].load().steps
   expect steps == flatten(blocks)
   expect OldModule.flatten(outline("Cat", nest(steps))) == save
+}
+
+test "the blocks that are printed are read back as they were" (seed: u64) {
+  var rng = random.new(seed)
+  blocks = random_blocks(edit rng, 6, false)
+  expect edits.read(saves.split(outline("Cat", blocks)).scripts[0]).blocks == blocks
 }
 
 test "a script with one jump moved is recovered exactly, or not at all" (seed: u64) {

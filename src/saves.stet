@@ -34,7 +34,7 @@ pub table Damage | message: Str {
 
 pub data Damaged { line_number: Int, damage: Damage }
 
-fn without_line_end(line: [u8]) -> [u8] {
+pub fn without_line_end(line: [u8]) -> [u8] {
   claim result == content(line)
   claim result.is_empty() == is_empty_line(line)
 
