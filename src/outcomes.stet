@@ -1,9 +1,10 @@
 // What becomes of a script: what's printed for it, and what the child is told.
 import glue
+import ./edits
 import ./nesting
 import ./saves
 
-// Why a script was kept as steps.
+// Why a script was kept. Only flattening gives the last two.
 pub type Problem =
   | damaged(saves.Damaged)
   | tangled(nesting.Tangled)
@@ -12,8 +13,10 @@ pub type Problem =
   | old_module_failed(glue.LibraryError)
   | old_module_crashed
   | out_of_memory
+  | mistaken(edits.Mistaken)
+  | not_reopened
 
-pub type Notice = kept_as_steps(Problem)
+pub type Notice = kept_as_steps(Problem) | kept_as_blocks(Problem) | opens_differently
 
 // What to print for a script, and what to report of it, if anything.
 pub data Outcome { output: List<u8>, notice: Notice? }
@@ -21,7 +24,8 @@ pub data Outcome { output: List<u8>, notice: Notice? }
 // Returns why the script was kept, or none if it wasn't.
 pub fn Outcome.problem(self) -> Problem? {
   match try @notice {
-    :kept_as_steps(problem) => problem
+    :kept_as_steps(problem) | :kept_as_blocks(problem) => problem
+    :opens_differently => none
   }
 }
 
@@ -31,6 +35,8 @@ pub fn Notice.wording(self) -> Text {
 
   match self {
     :kept_as_steps(problem) => "is kept as steps: {problem.explanation()}"
+    :kept_as_blocks(problem) => "is kept as blocks: {problem.explanation()}"
+    :opens_differently => "will open again as other blocks that play the same"
   }
 }
 
@@ -46,5 +52,7 @@ pub fn Problem.explanation(self) -> Text {
     :old_module_failed(e) => "the old module couldn't flatten its blocks: {e.message}"
     :old_module_crashed => "the old module crashed while it flattened its blocks"
     :out_of_memory => "there isn't enough memory to recover it"
+    :mistaken(mistaken) => "{mistaken.mistake.message()}, on line {mistaken.line_number}"
+    :not_reopened => "its steps couldn't be opened again"
   }
 }

@@ -35,6 +35,7 @@ pub fn recover(saved: Saved) -> Outcome {
   }
 
   // The reason that's given for keeping a script is what really went wrong with it.
+  claim result.problem() is not some(:mistaken(_) | :not_reopened)
   claim if result.problem() is some(:damaged(damaged)) { saved.load() fails damaged }
   claim if result.problem() is some(:tangled(tangled)) {
     nesting.nest(saved.load().steps) fails Tangled { at: tangled.at }
@@ -77,23 +78,27 @@ pub fn recover(saved: Saved) -> Outcome {
     }
   }
 
-  outline = in_own_task(() => checked_outline(saved)) catch e {
-    problem = match e {
-      Problem(found) => found
-      tasks.StopReport { reason: :memory, .. } => :out_of_memory
-      tasks.StopReport(_) => :old_module_crashed  // No other call there can panic.
-    }
-
+  outline = attempt(() => checked_outline(saved)) catch problem {
     return Outcome { output: saved.bytes, notice: :kept_as_steps(problem) }
   }
 
   Outcome { output: outline.bytes, notice: none }
 }
 
+// Does some work on one script. If that's stopped, it fails with the reason to report.
+pub fn attempt<R: Copy + Owned>(work: concurrent fn() -> R fails Problem) -> R {
+  in_own_task(work) catch tasks.StopReport(stop) {
+    // No call but the old module's can panic.
+    fail if stop.reason is :memory { Problem.out_of_memory } else { Problem.old_module_crashed }
+  }
+}
+
 // A script's blocks can take far more memory than its steps, and if Python dies, the call panics.
 // Either one stops only this task, and the next call starts a new Python if it has to. Claims name
 // this function, since they can't name `tasks.isolated`.
-fn in_own_task(work: concurrent fn() -> Text fails Problem) -> Text { tasks.isolated(work) }
+fn in_own_task<R: Copy + Owned>(work: concurrent fn() -> R fails Problem) -> R {
+  tasks.isolated(work)
+}
 
 fn checked_outline(saved: Saved) -> Text {
   script = saved.load() catch damaged { fail Problem.damaged(damaged) }
