@@ -56,4 +56,5 @@
   dies or memory runs out during that, the script is kept as blocks with that reason, in recovery's
   words. If recovery keeps them for any other reason, its steps couldn't be opened again.
 - Blocks that differ only in indentation, skipped lines or line endings aren't "other blocks".
-- Messages call the input a save, and the operand SAVE, with `--flatten` too.
+- Messages call the input a save, and the operand SAVE, with `--flatten` too. A misspelling of
+  that option is refused as any unknown one is, and the message suggests it.

@@ -1,22 +1,26 @@
-// unflatten [SAVE]
+// unflatten [--flatten] [SAVE]
 //
 // Prints each script in an early save as nested blocks, or as it was saved if it can't be
-// recovered.
+// recovered. With --flatten, it turns those blocks into a save again.
 must only panic explicitly
 
 import cli
 import io
 import system
 import ./blocks
+import ./edits
 import ./nesting
 import ./old_module { OldModule }
+import ./outcomes { Outcome }
 import ./recovery
 import ./saves { Preamble, Save, Saved }
+import ./saving
 
-// Whatever is done to recover a script is done in a task that can be stopped by itself, so that
-// running out of memory there can't take the other scripts with it.
+// Whatever is done to recover or flatten a script is done in a task that can be stopped by itself,
+// so that running out of memory there can't take the other scripts with it.
 claim before Saved.load(_) inside recovery.in_own_task { true }
 claim before Saved.as_written(_) inside recovery.in_own_task { true }
+claim before edits.read(_) inside recovery.in_own_task { true }
 claim before nesting.nest(_) inside recovery.in_own_task { true }
 claim before blocks.outline(_, _) inside recovery.in_own_task { true }
 claim before OldModule.flatten(_) inside recovery.in_own_task { true }
@@ -28,15 +32,18 @@ const standard_error: Path = "/dev/stderr"
 // Turns the steps and jumps in an early save back into blocks.
 data Options {
   save: cli.FileOrDash?,  // the save to read, or else standard input
+  flatten: Bool,          // read blocks instead, edited or not, and print a save
 }
 
 Options is cli.Cli { save as "SAVE" }
 
-table Exit      | code: u8 {
-  all_recovered | 0
-  some_kept     | 1
-  refused       | 2
-  output_lost   | 3
+type Direction = to_blocks | to_steps
+
+table Exit    | code: u8 {
+  none_kept   | 0
+  some_kept   | 1
+  refused     | 2
+  output_lost | 3
 }
 
 fn report(exit: Exit, message: Str) -> u8 {
@@ -47,15 +54,33 @@ fn report(exit: Exit, message: Str) -> u8 {
   io.report(exit.code, "unflatten: {system.unquoted_line(message)}")
 }
 
-spec fn kept_count() -> Int {
-  recovery.recover.calls.count(call => call.result?.notice is not none)
+fn convert(script: Saved, direction: Direction) -> Outcome {
+  claim match direction {
+    :to_blocks => last recovery.recover(script) returned outcome and result == outcome
+    :to_steps => last saving.flatten(script) returned outcome and result == outcome
+  }
+
+  match direction {
+    :to_blocks => recovery.recover(script)
+    :to_steps => saving.flatten(script)
+  }
 }
 
-// Prints the scripts in order, reports each one that's kept as steps, and returns the exit code.
-fn print_scripts(scripts: [Saved]) -> u8 {
+spec fn notice_count() -> Int { convert.calls.count(call => call.result?.notice is not none) }
+
+spec fn is_any_kept() -> Bool {
+  any convert returned outcome {
+    outcome.notice is some(:kept_as_steps(_) | :kept_as_blocks(_))
+  }
+}
+
+// Prints the scripts in order, reports each one that has a notice, and returns the exit code.
+fn print_scripts(scripts: [Saved], direction: Direction) -> u8 {
+  claim before convert(_, chosen) { chosen == direction }
+
   // Each write is the outcome of the next script in order, and no script is left out.
   claim before io.write_stdout(output) {
-    last recovery.recover(script) returned outcome
+    last convert(script) returned outcome
       and scripts.get(io.write_stdout.calls.size) == script
       and output == outcome.output
   }
@@ -65,30 +90,31 @@ fn print_scripts(scripts: [Saved]) -> u8 {
   // It fails if any output is lost, and for no other reason.
   claim fails == (io.write_stdout failed _)
 
-  // A report has the line, name and reason of the script that was just kept, and isn't repeated.
+  // A report has the line, name and notice of the script that was just printed, and isn't repeated.
   claim before report(_, message) {
-    last recovery.recover(script) returned outcome
+    last convert(script) returned outcome
       and outcome.notice is some(notice)
-      and report.calls.size + 1 == kept_count()
+      and report.calls.size + 1 == notice_count()
       and message == "line {script.line_number}: \"{script.name()}\" " + notice.wording()
   }
 
-  // There's a report for each script that's kept, and the exit code says whether there were any.
-  claim if succeeds { report.calls.size == kept_count() }
+  // There's a report for each notice, and the exit code says whether any script was kept.
+  claim if succeeds { report.calls.size == notice_count() }
   claim if succeeds {
-    result == if report called { 1 } else { 0 }
+    result == if is_any_kept() { 1 } else { 0 }
   }
 
-  var code = Exit.all_recovered.code
+  var code = Exit.none_kept.code
   for index, script in scripts {
     invariant io.write_stdout.calls.size == index
-    invariant report.calls.size == kept_count()
+    invariant report.calls.size == notice_count()
 
-    outcome = recovery.recover(script)
+    outcome = convert(script, direction)
     io.write_stdout(outcome.output)
     if outcome.notice is some(notice) {
       place = "line {script.line_number}: \"{script.name()}\""
-      code = report(:some_kept, "{place} {notice.wording()}")
+      exit: Exit = if outcome.problem() is none { :none_kept } else { :some_kept }
+      code = max(code, report(exit, "{place} {notice.wording()}"))
     }
   }
 
@@ -113,14 +139,14 @@ fn print_preamble(preamble: Preamble) -> u8 {
 }
 
 // Prints any preamble and then the scripts, and returns the exit code.
-fn print_save(save: Save) -> u8 {
+fn print_save(save: Save, direction: Direction) -> u8 {
   claim never uses io.write_stdout except [print_preamble, print_scripts]
   claim never uses Log except [print_preamble, print_scripts]
 
   // Each is printed once, and the preamble comes first.
   claim print_preamble.calls.size == if save.preamble is none { 0 } else { 1 }
   claim before print_preamble(preamble) { save.preamble == preamble and print_scripts never called }
-  claim before print_scripts(scripts) { scripts == save.scripts }
+  claim before print_scripts(scripts, chosen) { scripts == save.scripts and chosen == direction }
   claim if succeeds { print_scripts.calls.size == 1 }
   claim print_scripts.calls.size <= 1
 
@@ -133,10 +159,10 @@ fn print_save(save: Save) -> u8 {
   code = if save.preamble is some(preamble) {
     print_preamble(preamble)
   } else {
-    Exit.all_recovered.code
+    Exit.none_kept.code
   }
 
-  max(code, print_scripts(save.scripts))
+  max(code, print_scripts(save.scripts, direction))
 }
 
 // Says whether a stream goes to the file that the save is read from, as in `unflatten x >> x`. A
@@ -188,6 +214,11 @@ fn main() -> u8 {
 
   claim print_save.calls.size <= 1
 
+  // It's flattened just when that was asked for.
+  claim before print_save(_, chosen) {
+    last cli.read<Options> returned options and (chosen is :to_steps) == options.flatten
+  }
+
   // Only a bad command line, a failed read, a refused save or a stream that leads to the save keeps
   // that from happening.
   claim print_save called or cli.read failed _ or is_unreadable() or leads_to_save returned true
@@ -209,5 +240,6 @@ fn main() -> u8 {
     return report(:refused, "line {e.line_number}: a save has to begin with \"script NAME\"")
   }
 
-  print_save(save) catch e { report(:output_lost, "the output is incomplete: {e}") }
+  direction: Direction = if options.flatten { :to_steps } else { :to_blocks }
+  print_save(save, direction) catch e { report(:output_lost, "the output is incomplete: {e}") }
 }
