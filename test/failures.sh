@@ -14,11 +14,14 @@ expect_failure() {
 mkdir folder
 expect_failure 2 "\"folder\": it's a folder" folder > out
 test ! -s out
+expect_failure 2 "\"folder\": it's a folder" --flatten folder > out
+test ! -s out
 
 # Lost output outranks a kept script, and nothing is said to be kept that wasn't printed.
 for heading in 'script Cat' 'scrpt Cat'; do
   printf '%s\n1 fly\nscript Dog\n1 stop\n' "$heading" > game
   if [ -c /dev/full ]; then
     expect_failure 3 'the output is incomplete: "standard output": the disk is full' game > /dev/full
+    expect_failure 3 'the output is incomplete: "standard output": the disk is full' --flatten game > /dev/full
   fi
 done

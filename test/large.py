@@ -14,14 +14,19 @@ from flat_saves import Do, Forever, If, Jump, Leave, Next, Repeat, Script, flatt
 from stalls import without_stall_notices
 
 
-def expect(scripts, code, output=None, message=""):
-    """With no `output`, the save has to come out as it went in."""
-    text = save(scripts)
-    run = subprocess.run([os.environ["PROGRAM"]], input=text, capture_output=True, text=True)
-    name, stderr = scripts[0].name, without_stall_notices(run.stderr)
+def expect_run(args, text, code, output, message=""):
+    run = subprocess.run([os.environ["PROGRAM"], *args], input=text, capture_output=True, text=True)
+    name, stderr = [*args, text[: text.index("\n")]], without_stall_notices(run.stderr)
     assert run.returncode == code, f"{name}: exit code {run.returncode}: {stderr[:500]}"
-    assert run.stdout == (output or text), f"{name}: wrong output"
+    assert run.stdout == output, f"{name}: wrong output"
     assert stderr == message, f"{name}: {stderr[:500]}"
+
+
+def expect(scripts, code, output=None, message=""):
+    """With no `output`, the save has to come out as it went in. Either way, --flatten gives it back."""
+    text = save(scripts)
+    expect_run([], text, code, output or text, message)
+    expect_run(["--flatten"], output or text, 0, text)
 
 
 def kept(name, why):
@@ -58,3 +63,7 @@ expect([Script("Abyss", too_deep)], 1, message=kept("Abyss", why))
 
 overlapping = [Do("hop")] * size + [Jump(to) for to in range(1, size + 1)]
 expect([Script("Knot", overlapping)], 1, message=kept("Knot", f"its jumps can't be nested, at step {size + 2}"))
+
+pit = "script Pit\n" + "forever\n" * size + "end\n" * size
+why = "its blocks are nested more than 1,000 deep, on line 1002"
+expect_run(["--flatten"], pit, 1, pit, f'unflatten: line 1: "Pit" is kept as blocks: {why}\n')

@@ -12,17 +12,27 @@ sys.path.insert(0, str(Path(__file__).resolve().parent.parent / "legacy"))
 from flat_saves import Count, Do, Jump, Script, Stop, save
 
 
-def expect_only_this_kept(name, steps):
-    big, small = save([Script(name, steps)]), save([Script("Dog", [Stop()])])
+def expect_kept_as(form, args, name, big, small, small_output):
     env = {**os.environ, "STET_MEMORY": "64M"}
-    run = subprocess.run([os.environ["PROGRAM"]], input=big + small, capture_output=True, text=True, env=env)
+    run = subprocess.run([os.environ["PROGRAM"], *args], input=big + small, capture_output=True, text=True, env=env)
 
     # The runtime says where it stopped the work, in lines of its own.
     reports = [line for line in run.stderr.splitlines() if line.startswith("unflatten: ")]
     why = "there isn't enough memory to recover it"
-    assert reports == [f'unflatten: line 1: "{name}" is kept as steps: {why}'], f"{name}: {run.stderr[-500:]}"
+    assert reports == [f'unflatten: line 1: "{name}" is kept as {form}: {why}'], f"{name}: {run.stderr[-500:]}"
     assert run.returncode == 1, f"{name}: exit code {run.returncode}"
-    assert run.stdout == big + "script Dog\n  stop\n", f"{name}: wrong output"
+    assert run.stdout == big + small_output, f"{name}: wrong output"
+
+
+DOG_STEPS, DOG_BLOCKS = save([Script("Dog", [Stop()])]), "script Dog\n  stop\n"
+
+
+def expect_only_this_kept(name, steps):
+    expect_kept_as("steps", [], name, save([Script(name, steps)]), DOG_STEPS, DOG_BLOCKS)
+
+
+def expect_only_this_unflattened(name, lines, form="blocks"):
+    expect_kept_as(form, ["--flatten"], name, f"script {name}\n{lines}", DOG_BLOCKS, DOG_STEPS)
 
 
 def hops_in_choices(hops, depth):
@@ -36,3 +46,16 @@ expect_only_this_kept("Printing", hops_in_choices(100_000, 1000))
 expect_only_this_kept("Loading", [Do("hop")] * 1_000_000 + [Jump(2_000_000)])
 expect_only_this_kept("Nesting", [Stop()] * 500_000 + [Count("3")])
 expect_only_this_kept("Checking", hops_in_choices(20_000, 1000))
+
+# So can each part of flattening.
+expect_only_this_unflattened("Reading", "do hop\n" * 1_500_000)
+expect_only_this_unflattened("Indenting", "if hit\n" * 1000 + "do hop\n" * 100_000 + "end\n" * 1000)
+expect_only_this_unflattened("Flattening", "if hit\n" * 1000 + "do hop\n" * 20_000 + "end\n" * 1000)
+
+# These blocks are 2 deep, but would open again 902 deep.
+elses = "if hit\nelse\nnext turn\nend\n" * 900
+expect_only_this_unflattened("Reopening", "forever\n" + "do hop\n" * 50_000 + elses + "end\n")
+
+# Steps that couldn't be checked may be damaged, as these are, so they mustn't pass in silence.
+steps = "".join(f"{number} do hop\n" for number in range(1, 1_000_001))
+expect_only_this_unflattened("Copying", steps + "fly\n", form="steps")

@@ -19,7 +19,7 @@ ln -s game soft_link
 
 for save in 'script Cat\n1 stop\n' 'script Cat\n1 fly\n' 'not a save\n'; do
   printf "$save" | tee game > original
-  for input in game ./game hard_link soft_link '< game' '- < game'; do
+  for input in game ./game hard_link soft_link '< game' '- < game' '--flatten game' '--flatten < game'; do
     for output in '>> game' '1<> game' '>> soft_link'; do
       expect_exit 2 "$input $output 2> err"
       expect_refusal_message

@@ -1,0 +1,81 @@
+#!/usr/bin/env python3
+"""Checks rules 9 to 11 in NOTES.md on the built program, $PROGRAM, with the old module as the judge."""
+
+import os
+import random
+import re
+import subprocess
+import sys
+from pathlib import Path
+
+sys.dont_write_bytecode = True
+sys.path.insert(0, str(Path(__file__).resolve().parent.parent / "legacy"))
+
+from flat_saves import Jump, Script, flatten, load, save
+from legacy import random_blocks
+
+SLOTS = ["hop", " ", "\t", " a  b\t", "end", "else", "script x", "1 stop", "\0", "\v\f\x1c", "\x85\u2028", "\ufeffé"]
+LINES = [b"end", b"else", b"\tforever ", b"if a", b"leave loop", b"next turn", b"do a", b"do ", b"1 stop", b" ", b""]
+rng = random.Random(1)
+
+
+def run(given, *args):
+    """Returns the exit code, the output, and the line numbers of the scripts that were kept."""
+    done = subprocess.run([os.environ["PROGRAM"], *args], input=given, capture_output=True)
+    kept = re.findall(rb'^unflatten: line (\d+): ".*" is kept as ', done.stderr, re.MULTILINE)
+    return done.returncode, done.stdout, set(map(int, kept))
+
+
+def scripts_in(text):
+    return re.split(rb"^(?=script )", text, flags=re.MULTILINE)[1:]
+
+
+def random_script():
+    """The old loader can load it, though it has odd slots and may be tangled."""
+    steps = flatten(random_blocks(rng, 4))
+    for step in steps:
+        for field in ("action", "times", "condition"):
+            if getattr(step, field, None):
+                setattr(step, field, rng.choice(SLOTS))
+    if steps and rng.random() < 0.2:
+        steps[rng.randrange(len(steps))] = Jump(rng.randint(1, len(steps) + 1))
+    return Script(rng.choice(SLOTS), steps)
+
+
+def edited(script):
+    heading, *lines = script.split(b"\n")[:-1]
+    for _ in range(rng.randrange(3)):
+        at = rng.randint(0, len(lines))
+        lines[at : at + rng.randrange(2)] = [rng.choice(LINES) + rng.choice([b""] * 9 + [b"\r", b"\r\r", b"\xff"])]
+    return b"".join(line + b"\n" for line in [heading, *lines])
+
+
+# A save comes back from a round with no edits.
+original = save([random_script() for _ in range(5000)]).encode()
+_, recovered, _ = run(original)
+assert run(recovered, "--flatten") == (0, original, set())
+
+_, untidy, _ = run(original.replace(b"\n", b"\r\n\n"))
+code, again, _ = run(untidy, "--flatten")
+assert (code, again.replace(b"\r\n\n", b"\n")) == (0, original)
+
+# After edits, each script is kept as it was given, or copied, or flattened.
+edits = [edited(script) for script in scripts_in(recovered)]
+code, output, kept = run(b"".join(edits), "--flatten")
+assert code == 1
+
+line_number, accepted, flattened = 1, [], []
+for given, printed in zip(edits, scripts_in(output), strict=True):
+    if line_number in kept or re.match(rb".*\n(\r?\n)*[0-9]", given):
+        assert printed == given, given
+    else:
+        flattened.append(printed)
+    if line_number not in kept:
+        accepted.append(given)
+    line_number += given.count(b"\n")
+assert len(kept) > 1000 and len(accepted) > len(flattened) > 1000
+
+# All that was flattened is recovered again, and the old loader takes all that exits with 0.
+assert run(b"".join(flattened))[0] == 0
+code, output, _ = run(b"".join(accepted), "--flatten")
+assert code == 0 and len(load(output.decode())) == len(accepted)
