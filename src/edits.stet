@@ -29,7 +29,7 @@ pub fn read(saved: Saved) -> Edited {
   lines = saved.bytes.split_inclusive('\n')
   name = name_in(lines[0])
     else fail Mistaken { line_number: saved.line_number, mistake: :unreadable }
-  Edited { name, blocks: Listing(lines[1..], saved.line_number + 1).all_blocks() }
+  Edited { name, blocks: Listing(lines[1..], saved.line_number).all_blocks() }
 }
 
 fn name_in(heading: [u8]) -> Label? {
@@ -37,11 +37,11 @@ fn name_in(heading: [u8]) -> Label? {
   Label.of(try name.utf8())
 }
 
-fn Listing.new(texts: [[u8]], first_number: Int) -> Listing {
+fn Listing.new(texts: [[u8]], heading_number: Size) -> Listing {
   var lines = List<Line>(), numbers = List<Int>()
   for index, text in texts {
     lines.push(block_lines.parse(saves.without_line_end(text)) else continue)
-    numbers.push(first_number + index)
+    numbers.push(heading_number + 1 + index)
   }
 
   Listing { lines, numbers }
@@ -78,6 +78,8 @@ fn Listing.blocks_from(self, start: Size, depth: Size, in_loop: Bool) -> (List<B
 
 // Returns the block that starts at `at`, and the index after its last line.
 fn Listing.block_at(self, at: Size, depth: Size, in_loop: Bool) -> (Block, Size) {
+  require at < @lines.size
+
   match @lines[at] {
     :unreadable => fail @mistaken(at, :unreadable)
     :leave_loop | :next_turn if not in_loop => fail @mistaken(at, :no_loop)
@@ -91,6 +93,8 @@ fn Listing.block_at(self, at: Size, depth: Size, in_loop: Bool) -> (Block, Size)
 
 // The same, for a block that has an `end`.
 fn Listing.enclosing_block_at(self, at: Size, depth: Size, in_loop: Bool) -> (Block, Size) {
+  require at < @lines.size
+
   if depth >= max_nesting { fail @mistaken(at, :too_deep) }
 
   opening = @lines[at]

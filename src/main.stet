@@ -56,8 +56,8 @@ fn report(exit: Exit, message: Str) -> u8 {
 
 fn convert(script: Saved, direction: Direction) -> Outcome {
   claim match direction {
-    :to_blocks => last recovery.recover(script) returned outcome and result == outcome
-    :to_steps => last saving.flatten(script) returned outcome and result == outcome
+    :to_blocks => recovery.recover(script) returned result
+    :to_steps => saving.flatten(script) returned result
   }
 
   match direction {

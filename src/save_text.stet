@@ -75,3 +75,14 @@ pub spec fn spell_out(texts: [[u8]], name: [u8], steps: [Step]) -> Bool {
         and not jumps_past(step, steps.size)
     }
 }
+
+// Says whether a script's first line after its heading that isn't empty begins with a digit.
+pub spec fn begins_as_steps(script: [u8]) -> Bool {
+  script.cut('\n').1 is some(rest) and begins_with_number(rest)
+}
+
+pub spec fn begins_with_number(text: [u8]) -> Bool {
+  if text.starts_with("\n") { return begins_with_number(text[1..]) }
+  if text.starts_with("\r\n") { return begins_with_number(text[2..]) }
+  text.size > 0 and '0' <= text[0] <= '9'
+}

@@ -1,24 +1,73 @@
 // Decides what --flatten prints for each script: the old module's steps, once they've been
 // recovered again, or the script as it was given.
+import tasks
 import ./blocks
 import ./edits
 import ./old_module { OldModule }
 import ./outcomes { Outcome, Problem }
 import ./recovery
+import ./save_text { begins_as_steps, begins_with_number }
 import ./saves { Saved }
 
+spec fn is_outline_of(given: Saved, text: [u8]) -> Bool {
+  any blocks.outline(name, nested) returned outline {
+    outline.bytes == text
+      and edits.read(given) returns edited
+      and name == edited.name
+      and nested == edited.blocks
+  }
+}
+
+spec fn is_unrecoverable(steps: [u8]) -> Bool {
+  not steps.starts_with("script ") or any recovery.recover(saved) returned reopened {
+    saved.bytes == steps
+      and reopened.problem() is some(:damaged(_) | :tangled(_) | :too_deep | :different_steps)
+  }
+}
+
+spec fn was_stopped(problem: Problem) -> Bool {
+  if problem is :out_of_memory {
+    recovery.in_own_task failed tasks.StopReport { reason: :memory, .. }
+  } else {
+    problem is :old_module_crashed and recovery.in_own_task failed tasks.StopReport { .. }
+  }
+}
+
 pub fn flatten(given: Saved) -> Outcome {
+  claim if begins_as_steps(given.bytes) {
+    copy_steps(given) returned result
+  } else {
+    flatten_blocks(given) returned result
+  }
+
   if is_steps(given) { copy_steps(given) } else { flatten_blocks(given) }
 }
 
 // This runs outside the script's own task, so it mustn't need memory for a list of the lines.
 fn is_steps(given: Saved) -> Bool {
+  claim result == begins_as_steps(given.bytes)
+
   var rest = given.bytes.cut('\n').1 else return false
-  while (rest.strip_prefix("\n") else rest.strip_prefix("\r\n")) is some(later) { rest = later }
+  while (rest.strip_prefix("\n") else rest.strip_prefix("\r\n")) is some(later) {
+    invariant begins_with_number(rest) == begins_as_steps(given.bytes)
+
+    rest = later
+  }
+
   rest.first() is some('0'..='9')
 }
 
 fn copy_steps(given: Saved) -> Outcome {
+  claim result.output == given.bytes
+
+  // Steps pass in silence only if they load. Otherwise they're damaged, or the task was stopped.
+  claim match result.notice {
+    none => given.load() succeeds
+    some(:kept_as_steps(:damaged(damaged))) => given.load() fails damaged
+    some(:kept_as_steps(problem)) => was_stopped(problem)
+    else => false
+  }
+
   _ = recovery.attempt(() => check_loads(given)) catch problem {
     return Outcome { output: given.bytes, notice: :kept_as_steps(problem) }
   }
@@ -31,6 +80,41 @@ fn check_loads(given: Saved) {
 }
 
 fn flatten_blocks(given: Saved) -> Outcome {
+  // A script that isn't flattened is kept as blocks, byte for byte.
+  claim if result.problem() is not none {
+    result.notice is some(:kept_as_blocks(_)) and result.output == given.bytes
+  }
+
+  // Otherwise it has no mistake, and the output is the old module's answer for its blocks.
+  claim if result.problem() is none {
+    any OldModule.flatten(outline) returned steps {
+      steps.bytes == result.output and is_outline_of(given, outline)
+    }
+  }
+
+  // That very output was recovered. She's told just when it didn't come back as her own blocks.
+  claim if result.problem() is none {
+    any recovery.recover(saved) returned reopened {
+      saved.bytes == result.output
+        and reopened.notice is none
+        and any tidy_outline returned outline {
+          is_outline_of(given, outline)
+            and (result.notice is none) == (reopened.output == outline.bytes)
+        }
+    }
+  }
+
+  // The reason that's given for keeping a script is what really went wrong with it.
+  claim match result.problem() {
+    none => true
+    some(:mistaken(mistaken)) => edits.read(given) fails mistaken
+    some(:old_module_failed(error)) => OldModule.flatten failed error
+    some(:not_reopened) => any OldModule.flatten(outline) returned steps {
+      is_outline_of(given, outline) and is_unrecoverable(steps)
+    }
+    some(problem) => was_stopped(problem)
+  }
+
   recovery.attempt(() => checked_steps(given)) catch problem {
     Outcome { output: given.bytes, notice: :kept_as_blocks(problem) }
   }
