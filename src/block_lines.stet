@@ -1,4 +1,5 @@
 // Reads one line of the blocks that a child may have edited by hand.
+import ./block_text { is_spacing, spells, without_indent }
 import ./steps { Label }
 
 const spacing = ascii_set(" \t")
@@ -18,6 +19,14 @@ pub type Line =
 
 // Takes a line without its ending. Returns none if it's only spaces and tabs, which is skipped.
 pub fn parse(content: [u8]) -> Line? {
+  claim (result is none) == is_spacing(content)
+
+  // Nothing is guessed, and every way to write a line is read as that line.
+  claim if result is some(line) { line is :unreadable or spells(without_indent(content), line) }
+  claim every line: Line {
+    if spells(without_indent(content), line) { result == line }
+  }
+
   unindented = content.trim_start_chars(spacing)
   if unindented.is_empty() { return none }
 
