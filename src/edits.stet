@@ -1,7 +1,11 @@
 // Reads a script's blocks from text that a child may have edited, or finds her first mistake.
+part proofs/edits
+
 import ./block_lines { Line }
+import ./block_text { are_written, block_height, is_written, line_count, write_out }
 import ./blocks { Block }
 import ./nesting { max_nesting }
+import ./save_text { content }
 import ./saves { Saved }
 import ./steps { Label }
 
@@ -26,6 +30,20 @@ pub fn Mistake.message(self) -> Text {
 type Listing { lines: List<Line>, numbers: List<Int> } where lines.size == numbers.size
 
 pub fn read(saved: Saved) -> Edited {
+  spec texts = saved.bytes.split_inclusive('\n')
+  spec listed = texts[1..].filter_map(text => block_lines.parse(saves.without_line_end(text)))
+
+  // What's read is what the lines write out, and whatever they write out is read.
+  claim if succeeds {
+    content(texts[0]) == "script " + result.name and write_out(listed, result.blocks)
+  }
+
+  claim every edited: Edited {
+    if content(texts[0]) == "script " + edited.name and write_out(listed, edited.blocks) {
+      succeeds and result == edited
+    }
+  }
+
   lines = saved.bytes.split_inclusive('\n')
   name = name_in(lines[0])
     else fail Mistaken { line_number: saved.line_number, mistake: :unreadable }
@@ -38,6 +56,8 @@ fn name_in(heading: [u8]) -> Label? {
 }
 
 fn Listing.new(texts: [[u8]], heading_number: Size) -> Listing {
+  claim result.lines == texts.filter_map(text => block_lines.parse(saves.without_line_end(text)))
+
   var lines = List<Line>(), numbers = List<Int>()
   for index, text in texts {
     lines.push(block_lines.parse(saves.without_line_end(text)) else continue)
@@ -54,6 +74,11 @@ fn Listing.mistaken(self, at: Size, mistake: Mistake) -> Mistaken {
 }
 
 fn Listing.all_blocks(self) -> List<Block> {
+  claim if succeeds { write_out(@lines, result) }
+  claim every built: List<Block> {
+    if write_out(@lines, built) { succeeds and result == built }
+  }
+
   (blocks, after) = @blocks_from(0, 0, false)
   match @lines.get(after) {
     none => blocks
@@ -66,11 +91,44 @@ fn Listing.all_blocks(self) -> List<Block> {
 // that isn't theirs, or else the one after the last line. `depth` is the number of blocks around
 // them.
 fn Listing.blocks_from(self, start: Size, depth: Size, in_loop: Bool) -> (List<Block>, Size) {
+  require start <= @lines.size
+  claim if succeeds {
+    result.1 == start + line_count(result.0)
+      and result.1 <= @lines.size
+      and is_body(result.0, @lines, start, depth, in_loop)
+  }
+
+  claim every built: List<Block> {
+    if is_body(built, @lines, start, depth, in_loop) { succeeds and result.0 == built }
+  }
+
   var blocks = List<Block>(), at = start
   while at < @lines.size and @lines[at] is not :otherwise | :end {
+    invariant at == start + line_count(blocks) and at <= @lines.size
+    invariant are_written(blocks, @lines, start, depth, in_loop)
+    invariant every built: List<Block> {
+      if is_body(built, @lines, start, depth, in_loop) {
+        blocks.size <= built.size and blocks == built[..blocks.size]
+      }
+    }
+
+    prove every built: List<Block> {
+      if is_body(built, @lines, start, depth, in_loop) {
+        blocks.size < built.size and is_written(built[blocks.size], @lines, at, depth, in_loop)
+      }
+    } by {
+      each_is_written(built, blocks.size, @lines, start, depth, in_loop)
+    }
+
     (block, after) = @block_at(at, depth, in_loop)
     blocks.push(block)
     at = after
+  }
+
+  prove every built: List<Block> {
+    if is_body(built, @lines, start, depth, in_loop) { blocks == built }
+  } by {
+    each_is_written(built, blocks.size, @lines, start, depth, in_loop)
   }
 
   (blocks, at)
@@ -78,7 +136,14 @@ fn Listing.blocks_from(self, start: Size, depth: Size, in_loop: Bool) -> (List<B
 
 // Returns the block that starts at `at`, and the index after its last line.
 fn Listing.block_at(self, at: Size, depth: Size, in_loop: Bool) -> (Block, Size) {
-  require at < @lines.size
+  require at < @lines.size and @lines[at] is not :otherwise | :end
+  claim if succeeds {
+    result.1 == at + block_height(result.0) and is_written(result.0, @lines, at, depth, in_loop)
+  }
+
+  claim every built: Block {
+    if is_written(built, @lines, at, depth, in_loop) { succeeds and result.0 == built }
+  }
 
   match @lines[at] {
     :unreadable => fail @mistaken(at, :unreadable)
@@ -94,6 +159,14 @@ fn Listing.block_at(self, at: Size, depth: Size, in_loop: Bool) -> (Block, Size)
 // The same, for a block that has an `end`.
 fn Listing.enclosing_block_at(self, at: Size, depth: Size, in_loop: Bool) -> (Block, Size) {
   require at < @lines.size
+  require @lines[at] is :if_then(_) | :repeat(_) | :until(_) | :forever
+  claim if succeeds {
+    result.1 == at + block_height(result.0) and is_written(result.0, @lines, at, depth, in_loop)
+  }
+
+  claim every built: Block {
+    if is_written(built, @lines, at, depth, in_loop) { succeeds and result.0 == built }
+  }
 
   if depth >= max_nesting { fail @mistaken(at, :too_deep) }
 
