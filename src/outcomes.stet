@@ -23,6 +23,11 @@ pub data Outcome { output: List<u8>, notice: Notice? }
 
 // Returns why the script was kept, or none if it wasn't.
 pub fn Outcome.problem(self) -> Problem? {
+  // The claims about why a script is kept rest on this.
+  claim every why: Problem {
+    (result == why) == (@notice == :kept_as_steps(why) or @notice == :kept_as_blocks(why))
+  }
+
   match try @notice {
     :kept_as_steps(problem) | :kept_as_blocks(problem) => problem
     :opens_differently => none
@@ -32,6 +37,7 @@ pub fn Outcome.problem(self) -> Problem? {
 // Returns what follows the script's name in a report.
 pub fn Notice.wording(self) -> Text {
   claim if self is :kept_as_steps(why) { result == "is kept as steps: " + why.explanation() }
+  claim if self is :kept_as_blocks(why) { result == "is kept as blocks: " + why.explanation() }
 
   match self {
     :kept_as_steps(problem) => "is kept as steps: {problem.explanation()}"
