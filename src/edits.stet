@@ -112,6 +112,8 @@ fn Listing.blocks_from(self, start: Size, depth: Size, in_loop: Bool) -> (List<B
       }
     }
 
+    // If the lines are any blocks at all, the next of those starts here, so it's the one that's
+    // read.
     prove every built: List<Block> {
       if is_body(built, @lines, start, depth, in_loop) {
         blocks.size < built.size and is_written(built[blocks.size], @lines, at, depth, in_loop)
@@ -125,6 +127,7 @@ fn Listing.blocks_from(self, start: Size, depth: Size, in_loop: Bool) -> (List<B
     at = after
   }
 
+  // No block starts with an `else` or an `end`, so none of them can be left.
   prove every built: List<Block> {
     if is_body(built, @lines, start, depth, in_loop) { blocks == built }
   } by {
