@@ -3,6 +3,7 @@
 The platform's early saves flattened children's blocks into numbered steps and jumps, and the old
 Python loader could only give those steps back. `unflatten` replaces that loader. It prints each
 script as nested blocks, once the old module has flattened those blocks to the saved steps again.
+With `--flatten`, it turns those blocks back into a save, so that a child can keep her edits.
 
 ## Running it
 Building needs Python 3.11 or later and a C compiler. The program is tmp/main, and it needs the
@@ -48,6 +49,62 @@ or standard output or standard error leads to the save itself. Don't write `unfl
 the shell empties x before the command starts. The runtime exits with 102 if the save itself doesn't
 fit in memory, and with 101 if `--help` can't be written.
 
+## Saving an edit
+`unflatten --flatten [FILE]` reads what the command prints, edited or not, and prints a save. Here is
+a whole round, in which the cat chases forever instead of three times. Any editor will do for `sed`.
+
+    tmp/main examples/chase.save > chase.blocks                # recover
+    sed 's/repeat 3/forever/' chase.blocks > edited.blocks     # edit
+    tmp/main --flatten edited.blocks > new.save                # flatten
+
+edited.blocks is on the left, and new.save is on the right. `tmp/main new.save` opens it again.
+
+    script Cat                          script Cat
+      forever                           1 jump 5 unless touching mouse
+        if touching mouse               2 do say Got you!
+          do say Got you!               3 jump 7
+          leave loop                    4 jump 6
+        else                            5 do move 10
+          do move 10                    6 jump 1
+        end                             7 stop
+      end                               8 do play meow
+      stop                              script Mouse
+      do play meow                      1 jump 3
+    script Mouse                        2 do hide
+    1 jump 3                            3 do squeak
+    2 do hide                           4 jump 2
+    3 do squeak
+    4 jump 2
+
+The input is read and cut into scripts as a save is, and the exit codes are the same. A script is
+steps if its first non-empty line after the heading begins with a digit. It's copied byte for byte. A
+damaged one is reported and counts as kept, but a tangled one like the mouse's passes in silence. Any
+other script is blocks, and gets the steps that the old module gives:
+- Only `else` and `end` decide the nesting. Spaces and tabs mean nothing before a block, an `else` or
+  an `end`, or after one that has no slot. A line of only those is skipped. A heading is never indented.
+- A slot is all that follows the one space after `do`, `if`, `repeat` or `until`, and is kept exactly.
+
+A script with a mistake is printed byte for byte, and the others are still flattened. Only its first
+mistake is reported, with the heading's line and then its own:
+
+    unflatten: line 1: "Cat" is kept as blocks: an end has no block, on line 7
+
+| Reason | What's wrong |
+|-|-|
+| `a line can't be read` | Unknown words, an empty name or slot, a CR inside a line, or text that isn't UTF-8 |
+| `an else has no if` | The innermost open block isn't an `if`, or already has an `else`, or none is open |
+| `an end has no block` | No block is open |
+| `a block has no end` | The script ends first. The line is the innermost open block's |
+| `a block needs a loop around it` | A `leave loop` or a `next turn` is in no loop |
+| `its blocks are nested more than 1,000 deep` | The line opens level 1,001 |
+
+Each script's new steps are recovered before they're printed. If they'd be kept as too deep, the script
+is kept as blocks, since `its steps couldn't be opened again`. It's also kept if the old module fails or
+memory runs out. If the steps come back as different blocks (see below), they're printed, with a notice
+that doesn't change the exit code:
+
+    unflatten: line 1: "Cat" will open again as other blocks that play the same
+
 ## Blocks and their steps
 Steps are numbered from 1 in each script. A jump to one past the last step ends the script.
 
@@ -88,17 +145,18 @@ ends in `next turn` is printed in its place just when both of these hold:
   inner loop.
 
 The rule holds at every level, so any number of such elses in a row come back side by side. A child
-who did build such an inner loop gets the `else`, which plays the same. The command doesn't say when
-there was a choice. The limit of 1,000 deep is on the blocks that this rule gives.
+who did build such an inner loop gets the `else`, which plays the same. Recovery doesn't say when
+there was a choice. Its limit of 1,000 deep is on the blocks that this rule gives.
 
 ### Where the code is
 The old module is legacy/flat_saves.py, which runs in a sandbox with no access to your files or the
-network. src/nesting.stet finds the blocks, and src/recovery.stet has them checked.
+network. src/nesting.stet finds the blocks, and src/recovery.stet has them checked. For `--flatten`,
+src/edits.stet reads the blocks, and src/saving.stet has them flattened and recovered again.
 
 ## How sure it is
 The claims rest on two descriptions of the old module, which share only types with the command:
-src/flattening.stet has the table above, and src/save_text.stet has how a save is spelled. The
-longer proofs are in src/proofs/.
+src/flattening.stet has the table above, and src/save_text.stet has how a save is spelled. A third,
+src/block_text.stet, has how edited blocks are written. The longer proofs are in src/proofs/.
 
 **Proved:**
 - *Reading.* The command reads the file that was named, or else standard input, and writes no file.
@@ -112,16 +170,22 @@ longer proofs are in src/proofs/.
 - *Not giving up.* A script that was built from blocks is never reported as damaged or tangled. If it
   has at most 1,000 steps, it's never reported as too deep either. The search for blocks always ends.
   That's for scripts whose name and slots aren't empty, and have no CR or LF.
+- *Reading edits.* A script's blocks are read just when it has a name and its lines write blocks out
+  with none of the mistakes above. It gets that name and those very blocks, with their slots unchanged.
+- *Flattening.* Steps are told from blocks by the rule above. They're copied, and pass in silence just
+  when they load, unless their task was stopped. What's printed for a flattened script is the old
+  module's answer for the blocks that were read. It gets a notice just when recovery prints other
+  text than those blocks would have.
 - *Printing.* Unless output is lost, every script in the bytes that were read is printed, once and in
-  order. One that isn't recovered is printed byte for byte. So is any text before the first script,
-  which comes first. Only these and `--help` go to standard output.
+  order. One that isn't recovered or flattened is printed byte for byte. So is any text before the
+  first script, which comes first. Only these and `--help` go to standard output.
 - *Reporting.* Each kept script that's printed gets one report, with its line, its name (if that's
-  UTF-8) and its reason. The reason is what loading, nesting or the old module really answered for
-  that script, or else its task really was stopped. Text before the first script gets one report too,
-  with its first line's number.
+  UTF-8) and its reason. The reason is what loading, reading, nesting, reopening or the old module
+  really answered for that script, or else its task really was stopped. Text before the first script
+  gets one report too, with its first line's number.
 - *The exit code* is 1 if any script or text was kept and 0 if none was, or else 2 if the input isn't
   a readable save or a stream was found to lead to it, or 3 if output was lost.
-- Each script is loaded, nested, laid out and checked in a task that can be stopped by itself.
+- Each script is loaded or read, nested, laid out and checked in a task that can be stopped by itself.
 - No index, sum or contract in the command's own code can fail.
 
 These proofs don't cover running out of memory or stack, or any Python code. They take the standard
@@ -131,6 +195,9 @@ library's word for reading, splitting lines, escaping and writing.
 give back the saved script, apart from line endings and empty lines. If it doesn't, the script is
 kept as steps. It's proved that this check can't be skipped, and that it compares with the saved
 bytes. Nothing else but tests covers how blocks are turned into text.
+
+With `--flatten`, recovery is run on the very steps that are about to be printed, and has to give
+blocks. If it doesn't, the script is kept as blocks. It's proved that this check can't be skipped.
 
 **Only tested:**
 - The two descriptions match the old module. Its steps are compared with a model on random scripts,
@@ -143,6 +210,11 @@ bytes. Nothing else but tests covers how blocks are turned into text.
 - Which blocks are chosen when several would give the same steps, and that an `else` is never deeper
   than the inner loop it replaces. Every script of up to seven steps, and 120,000 random ones, are
   compared with a model of the rule.
+- A save that's recovered and flattened unedited comes back, and the old loader loads all that
+  `--flatten` prints when it exits 0. The built program is run on 5,000 random scripts with odd slots,
+  before and after random edits.
+- Which mistake is reported, and on which line. Every script of up to five lines, and of up to eight
+  from fewer kinds of line, is compared with a model.
 - If Python dies, only that script is kept, and it's reported as a crash. The test uses a stand-in.
 - If a script needs more memory than the command may use, only that script is kept, and it's reported.
 - A stream that leads to the save is noticed before anything is written.

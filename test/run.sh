@@ -1,5 +1,5 @@
 #!/bin/sh
-# Runs the built program, $PROGRAM, with the real Python module, on the example in README.md.
+# Runs the built program, $PROGRAM, with the real Python module, on the examples in README.md.
 set -eu
 
 code=0
@@ -29,3 +29,27 @@ python3 "$(dirname "$0")/stalls.py" < err > reports
 diff - reports <<'END'
 unflatten: line 12: "Mouse" is kept as steps: its jumps can't be nested, at step 1
 END
+
+sed 's/repeat 3/forever/' out > edited.blocks
+"$PROGRAM" --flatten edited.blocks > new.save 2> err
+python3 "$(dirname "$0")/stalls.py" < err > reports
+test ! -s reports
+
+diff - new.save <<'END'
+script Cat
+1 jump 5 unless touching mouse
+2 do say Got you!
+3 jump 7
+4 jump 6
+5 do move 10
+6 jump 1
+7 stop
+8 do play meow
+script Mouse
+1 jump 3
+2 do hide
+3 do squeak
+4 jump 2
+END
+
+"$PROGRAM" new.save 2> err | diff edited.blocks -
