@@ -1,9 +1,9 @@
 # Notes
 
 ## Open questions
-- What should `--flatten` say of a script in steps that there isn't enough memory to load? Only a
-  damaged one is meant to be reported, but exit code 0 promises that the old loader can load it (rule
-  11), and that isn't known. For now it's copied, reported as kept as steps, and the exit code is 1.
+- Should `--output` be allowed to name the input, as in `unflatten game --output game`? The ticket has
+  FILE replaced without asking, but rule 7 says that the input is never changed. For now the rule wins:
+  the command refuses with exit code 2, by whichever name or link FILE leads to the input.
 
 ## Rules that must always hold
 1. A recovered script flattens back to exactly the steps that were saved.
@@ -20,6 +20,9 @@
     save back, apart from line endings and empty lines.
 11. If `--flatten` exits 0, the old loader can load all that it printed.
 12. What a child meant is never guessed. A script with a mistake isn't flattened.
+13. A regular FILE that `--output` names ends up with the whole result, or is just as it was, or is
+    still absent. It's never left half written.
+14. The old loader can load every file that `--flatten --output` writes.
 
 ## Other rules
 - legacy/flat_saves.py defines the platform's format and blocks.
@@ -45,6 +48,9 @@
 - Names, actions, conditions and counts are any non-empty text without CR or LF. They're never
   interpreted, and are printed as saved, control characters included. Reports escape those.
 - If standard error leads to the save, the command refuses without a message, which would change it.
+  So it does if standard error leads to a regular FILE, which reports would change or be lost with.
+- Standard output that leads to the save is refused with `--output` too, since the shell may have
+  emptied the save.
 - Two scripts may have the same name.
 - A line of only spaces and tabs is skipped only among blocks, and isn't an empty line. Before the
   first heading it's text that's kept. Straight after a heading it makes the script blocks, so a step
@@ -55,6 +61,18 @@
 - `--flatten` recovers each script's new steps before it prints them. If the old module fails, Python
   dies or memory runs out during that, the script is kept as blocks with that reason, in recovery's
   words. If recovery keeps them for any other reason, its steps couldn't be opened again.
+- A script in steps that there isn't memory to load is copied by `--flatten`, and reported as kept as
+  steps. The exit code is 1, since 0 would promise that it loads.
 - Blocks that differ only in indentation, skipped lines or line endings aren't "other blocks".
-- Messages call the input a save, and the operand SAVE, with `--flatten` too. A misspelling of
-  that option is refused as any unknown one is, and the message suggests it.
+- Messages call the input a save, and the operand SAVE, with `--flatten` too. A misspelled
+  option is refused as any unknown one is, and the message suggests the right one.
+- `--flatten` doesn't try FILE until every script has passed, so with a kept script it exits 1 even if
+  FILE couldn't have been written. It holds the new save in memory until then. With no scripts it exits
+  0, and so empties FILE.
+- Recovery gathers its result in a hidden file beside FILE, so it needs no more memory than printing
+  does. It stops as soon as that can't be written, and doesn't report the scripts that are left. A run
+  that's killed may leave the hidden file behind, and the next one that writes FILE removes it.
+- FILE's folder has to exist and be writable, and a FILE that the user may not write isn't replaced. A
+  link that leads nowhere gets its file created. Other hard links to FILE keep the old contents.
+- A FILE that's a pipe, a device or an open stream such as /dev/stdout is written to, and not replaced.
+  Recovery may leave part of a result there, as it may on standard output.
