@@ -74,21 +74,24 @@ spec fn is_any_kept() -> Bool {
   }
 }
 
+// Passes on the next part of the result. Claims name this function, since they can't name `add`.
+fn print(output: [u8], add: fn([u8]) fails io.Error) { add(output) }
+
 // Prints the scripts in order, reports each one that has a notice, and returns the exit code.
-fn print_scripts(scripts: [Saved], direction: Direction) -> u8 {
+fn print_scripts(scripts: [Saved], direction: Direction, add: fn([u8]) fails io.Error) -> u8 {
   claim before convert(_, chosen) { chosen == direction }
 
   // Each write is the outcome of the next script in order, and no script is left out.
-  claim before io.write_stdout(output) {
+  claim before print(output) {
     last convert(script) returned outcome
-      and scripts.get(io.write_stdout.calls.size) == script
+      and scripts.get(print.calls.size) == script
       and output == outcome.output
   }
 
-  claim if succeeds { io.write_stdout.calls.size == scripts.size }
+  claim if succeeds { print.calls.size == scripts.size }
 
   // It fails if any output is lost, and for no other reason.
-  claim fails == (io.write_stdout failed _)
+  claim fails == (print failed _)
 
   // A report has the line, name and notice of the script that was just printed, and isn't repeated.
   claim before report(_, message) {
@@ -106,11 +109,11 @@ fn print_scripts(scripts: [Saved], direction: Direction) -> u8 {
 
   var code = Exit.none_kept.code
   for index, script in scripts {
-    invariant io.write_stdout.calls.size == index
+    invariant print.calls.size == index
     invariant report.calls.size == notice_count()
 
     outcome = convert(script, direction)
-    io.write_stdout(outcome.output)
+    print(outcome.output, add)
     if outcome.notice is some(notice) {
       place = "line {script.line_number}: \"{script.name()}\""
       exit: Exit = if outcome.problem() is none { :none_kept } else { :some_kept }
@@ -121,11 +124,11 @@ fn print_scripts(scripts: [Saved], direction: Direction) -> u8 {
   code
 }
 
-fn print_preamble(preamble: Preamble) -> u8 {
+fn print_preamble(preamble: Preamble, add: fn([u8]) fails io.Error) -> u8 {
   // It's printed once, byte for byte, and then reported once with its line, unless output is lost.
-  claim io.write_stdout.calls.size == 1
-  claim before io.write_stdout(output) { output == preamble.bytes }
-  claim fails == (io.write_stdout failed _)
+  claim print.calls.size == 1
+  claim before print(output) { output == preamble.bytes }
+  claim fails == (print failed _)
   claim report.calls.size == if succeeds { 1 } else { 0 }
   claim before report(_, message) {
     message == "line {preamble.line_number}: the text before the first script is kept as it is"
@@ -133,14 +136,14 @@ fn print_preamble(preamble: Preamble) -> u8 {
 
   claim if succeeds { result == 1 }
 
-  io.write_stdout(preamble.bytes)
+  print(preamble.bytes, add)
   place = "line {preamble.line_number}"
   report(:some_kept, "{place}: the text before the first script is kept as it is")
 }
 
 // Prints any preamble and then the scripts, and returns the exit code.
-fn print_save(save: Save, direction: Direction) -> u8 {
-  claim never uses io.write_stdout except [print_preamble, print_scripts]
+fn print_save(save: Save, direction: Direction, add: fn([u8]) fails io.Error) -> u8 {
+  claim never uses print except [print_preamble, print_scripts]
   claim never uses Log except [print_preamble, print_scripts]
 
   // Each is printed once, and the preamble comes first.
@@ -157,12 +160,18 @@ fn print_save(save: Save, direction: Direction) -> u8 {
   }
 
   code = if save.preamble is some(preamble) {
-    print_preamble(preamble)
+    print_preamble(preamble, add)
   } else {
     Exit.none_kept.code
   }
 
-  max(code, print_scripts(save.scripts, direction))
+  max(code, print_scripts(save.scripts, direction, add))
+}
+
+fn print_to_stdout(save: Save, direction: Direction) -> u8 {
+  print_save(save, direction, output => io.write_stdout(output)) catch e {
+    report(:output_lost, "the output is incomplete: {e}")
+  }
 }
 
 // Says whether a stream goes to the file that the save is read from, as in `unflatten x >> x`. A
@@ -187,7 +196,7 @@ fn main() -> u8 {
   // The save is only read. Nothing is printed but its parts, reports and the command's usage.
   claim never uses files except [files.read]
   claim never uses Stdout except [io.write_stdout, cli.read, cli.report]
-  claim never uses io.write_stdout except [print_save]
+  claim never uses io.write_stdout except [print_to_stdout]
   claim never uses Log except [report, cli.report]
 
   // It's the command's own streams that are compared with the save.
@@ -241,5 +250,5 @@ fn main() -> u8 {
   }
 
   direction: Direction = if options.flatten { :to_steps } else { :to_blocks }
-  print_save(save, direction) catch e { report(:output_lost, "the output is incomplete: {e}") }
+  print_to_stdout(save, direction)
 }
