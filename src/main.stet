@@ -1,4 +1,4 @@
-// unflatten [--flatten] [SAVE]
+// unflatten [--flatten] [--output FILE] [SAVE]
 //
 // Prints each script in an early save as nested blocks, or as it was saved if it can't be
 // recovered. With --flatten, it turns those blocks into a save again.
@@ -31,11 +31,12 @@ const standard_error: Path = "/dev/stderr"
 
 // Turns the steps and jumps in an early save back into blocks.
 data Options {
-  save: cli.FileOrDash?,  // the save to read, or else standard input
-  flatten: Bool,          // read blocks instead, edited or not, and print a save
+  save: cli.FileOrDash?,    // the save to read, or else standard input
+  flatten: Bool,            // read blocks instead, edited or not, and print a save
+  output: cli.FileOrDash?,  // write here, if the result is fit to use
 }
 
-Options is cli.Cli { save as "SAVE" }
+Options is cli.Cli { save as "SAVE", output as "--output FILE" }
 
 type Direction = to_blocks | to_steps
 
@@ -174,6 +175,33 @@ fn print_to_stdout(save: Save, direction: Direction) -> u8 {
   }
 }
 
+// Blocks can be far larger than their save, so they aren't gathered in memory. The file is still
+// only replaced once they've all been added.
+fn recover_to_file(save: Save, file: Path) -> u8 {
+  var code = Exit.none_kept.code
+  io.save_or_print(file, add => code = print_save(save, :to_blocks, add))
+  code
+}
+
+// The steps are held back until every script has passed, since a pipe couldn't give them back.
+fn flatten_to_file(save: Save, file: Path, name: Str) -> u8 {
+  var steps = List<u8>()
+  code = print_save(save, :to_steps, output => steps.extend(output))
+  if code != Exit.none_kept.code { return report(:some_kept, "\"{name}\" wasn't written") }
+
+  io.save_or_print(file, add => add(steps))
+  code
+}
+
+fn print_to_file(save: Save, direction: Direction, file: cli.File) -> u8 {
+  match direction {
+    :to_blocks => recover_to_file(save, file.path())
+    :to_steps => flatten_to_file(save, file.path(), file.text())
+  } catch e {
+    report(:output_lost, "\"{file.text()}\" can't be written: {e.reason}")
+  }
+}
+
 // Says whether a stream goes to the file that the save is read from, as in `unflatten x >> x`. A
 // terminal may be both input and output, so only a regular file counts.
 fn leads_to_save(stream: Path, save: Path?) -> Bool {
@@ -194,8 +222,8 @@ spec fn is_unreadable() -> Bool {
 
 fn main() -> u8 {
   // The save is only read. Nothing is printed but its parts, reports and the command's usage.
-  claim never uses files except [files.read]
-  claim never uses Stdout except [io.write_stdout, cli.read, cli.report]
+  claim never uses files except [files.read, io.save_or_print]
+  claim never uses Stdout except [io.write_stdout, io.save_or_print, cli.read, cli.report]
   claim never uses io.write_stdout except [print_to_stdout]
   claim never uses Log except [report, cli.report]
 
@@ -250,5 +278,9 @@ fn main() -> u8 {
   }
 
   direction: Direction = if options.flatten { :to_steps } else { :to_blocks }
-  print_to_stdout(save, direction)
+  if options.output?.file() is some(file) {
+    print_to_file(save, direction, file)
+  } else {
+    print_to_stdout(save, direction)
+  }
 }

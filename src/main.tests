@@ -282,3 +282,108 @@ test "--flatten doesn't lock an edit away as steps" with scenarios {
     }
   })
 }
+
+const game_save = "script Cat\n1 count 3\n2 jump 5 when counted\n3 do hop\n4 jump 2\n{mouse}"
+const game_blocks = "script Cat\n  repeat 3\n    do hop\n  end\n{mouse}"
+const mouse = "script Mouse\n1 jump 3\n2 do hide\n3 do squeak\n4 jump 2\n"
+
+test "--output replaces a save in a whole round, but only with one that loads" with scenarios {
+  why = "its jumps can't be nested, at step 1"
+  kept = "unflatten: line 6: \"Mouse\" is kept as steps: {why}\n"
+  with_tool(() => {
+    write_file("game.save", game_save)
+    expect run_command("game.save --output game.blocks")
+      == CommandResult { exit_code: 1, stderr: kept }
+    expect run_command("--flatten game.blocks --output -") == CommandResult { stdout: game_save }
+
+    no_end = "script Cat\n  repeat 5\n    do hop\n{mouse}"
+    expect run_command("--flatten --output game.save", input: no_end) == CommandResult {
+      exit_code: 1,
+      stderr: kept_as_blocks(1, "Cat", "a block has no end, on line 2")
+        + "unflatten: \"game.save\" wasn't written\n",
+    }
+
+    expect run_command("game.save")
+      == CommandResult { exit_code: 1, stdout: game_blocks, stderr: kept }
+
+    loops =
+      "script Cat\n  forever\n    forever\n      do hop\n    end\n  end\nscript Dog\n  do bark\n"
+    expect run_command("--flatten --output game.save", input: loops) == CommandResult {
+      stderr: "unflatten: line 1: \"Cat\" will open again as other blocks that play the same\n",
+    }
+
+    expect run_command("game.save") == CommandResult {
+      stdout: "script Cat\n  forever\n    do hop\n    next turn\n  end\nscript Dog\n  do bark\n",
+    }
+  })
+}
+
+// Between them, these give every exit code but 3, and every kind of notice, in both directions.
+fn any_part() -> Text {
+  each(
+    "",
+    "feed the cat\n",
+    cat,
+    cat_blocks,
+    tangled,
+    "script Dog\n1 fly\n",
+    "script Dog\nforever\nforever\nend\nend\n",
+  )
+}
+
+test "--output gets just what would have been printed, if that's fit to use" with scenarios {
+  (option, input) = (each("", "--flatten"), any_part() + any_part())
+  had: Text? = each(none, "an older and far longer file\n".repeat(9))
+  with_tool(() => {
+    if had is some(text) { write_file("out", text) }
+    printed = run_command(option, input)
+    is_held_back = option == "--flatten" and printed.exit_code == 1
+    last_report = if is_held_back { "unflatten: \"./out\" wasn't written\n" } else { "" }
+    expect run_command("{option} --output ./out", input)
+      == CommandResult { exit_code: printed.exit_code, stderr: printed.stderr + last_report }
+    expect read_file("out")
+      == if is_held_back or printed.exit_code == 2 { had } else { printed.stdout }
+  })
+}
+
+test "--output - is the same as no option" with scenarios {
+  (option, input) = (each("", "--flatten"), any_part())
+  with_tool(() => {
+    expect run_command("{option} --output -", input) == run_command(option, input)
+    expect read_file("-") is none
+  })
+}
+
+test "--output writes nothing if the command is refused" with scenarios {
+  with_tool(() => {
+    write_file("notes.txt", "feed the cat\n")
+    write_file("game.save", game_save)
+    expect run_command("--flatten notes.txt --output game.save") == CommandResult {
+      exit_code: 2,
+      stderr: "unflatten: line 1: a save has to begin with \"script NAME\"\n",
+    }
+
+    expect run_command("--output game.save " + each("absent", "game game", "--flat")).exit_code == 2
+    expect read_file("game.save") == game_save
+  })
+}
+
+test "a file that can't be written is reported by its name" with scenarios {
+  with_tool(() => {
+    command = each("", "--flatten") + " --output missing/game.blocks"
+    expect run_command(command, input: "script Dog\n1 do bark\n") == CommandResult {
+      exit_code: 3,
+      stderr: "unflatten: \"missing/game.blocks\" can't be written: no such file or folder\n",
+    }
+  })
+}
+
+test "--flatten doesn't try the file if a script is kept" with scenarios {
+  with_tool(() => {
+    expect run_command("--flatten --output missing/x", input: "script A\nend\n") == CommandResult {
+      exit_code: 1,
+      stderr: kept_as_blocks(1, "A", "an end has no block, on line 2")
+        + "unflatten: \"missing/x\" wasn't written\n",
+    }
+  })
+}
