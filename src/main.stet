@@ -202,18 +202,18 @@ fn print_to_file(save: Save, direction: Direction, file: cli.File) -> u8 {
   }
 }
 
-// Says whether a stream goes to the file that the save is read from, as in `unflatten x >> x`. A
-// terminal may be both input and output, so only a regular file counts.
-fn leads_to_save(stream: Path, save: Path?) -> Bool {
+// Says whether what's written to one path would go to the file at the other, as in
+// `unflatten x >> x`. A terminal may be both input and output, so only a regular file counts.
+fn leads_to(written: Path, file: Path) -> Bool {
   claim if result {
     any io.is_same_file(first, second) returned true {
-      identical(first, stream) and identical(second, save else standard_input)
+      identical(first, written) and identical(second, file)
     }
   }
 
-  // If the system won't say, the command goes on. A save that can't be read is reported later.
-  is_file = (io.stat(stream)?.kind == :file) catch _ { false }
-  is_file and (io.is_same_file(stream, save else standard_input) catch _ { false })
+  // If the system won't say, the command goes on. A file that can't be used is reported later.
+  is_file = (io.stat(written)?.kind == :file) catch _ { false }
+  is_file and (io.is_same_file(written, file) catch _ { false })
 }
 
 spec fn is_unreadable() -> Bool {
@@ -227,11 +227,16 @@ fn main() -> u8 {
   claim never uses io.write_stdout except [print_to_stdout]
   claim never uses Log except [report, cli.report]
 
-  // It's the command's own streams that are compared with the save.
-  claim before leads_to_save(stream, path) {
-    (identical(stream, standard_output) or identical(stream, standard_error))
-      and last cli.read<Options> returned options
-      and identical(path, options.save?.path())
+  // It's the command's own outputs that are compared with the save, and standard error with FILE.
+  claim before leads_to(written, file) {
+    last cli.read<Options> returned options
+      and if identical(file, options.save?.path() else standard_input) {
+        identical(written, standard_output)
+          or identical(written, standard_error)
+          or identical(options.output?.path(), written)
+      } else {
+        identical(written, standard_error) and identical(options.output?.path(), file)
+      }
   }
 
   // What's read is the file that was named, or else standard input, however long it is.
@@ -258,17 +263,25 @@ fn main() -> u8 {
 
   // Only a bad command line, a failed read, a refused save or a stream that leads to the save keeps
   // that from happening.
-  claim print_save called or cli.read failed _ or is_unreadable() or leads_to_save returned true
+  claim print_save called or cli.read failed _ or is_unreadable() or leads_to returned true
 
   // The exit code says how it went.
   claim every print_save returned code { result == code }
   claim if print_save failed _ { result == 3 }
-  claim if is_unreadable() or leads_to_save returned true { result == 2 }
+  claim if is_unreadable() or leads_to returned true { result == 2 }
 
   options = cli.read<Options>("unflatten") catch e { return cli.report(e) }
   path = if options.save is some(save) { save.path() } else { none }
-  if leads_to_save(standard_error, path) { return Exit.refused.code }  // A message would change it.
-  if leads_to_save(standard_output, path) {
+  input = path else standard_input
+  output = options.output?.file()
+
+  // These are refused in silence, since a message would change the file.
+  if leads_to(standard_error, input)
+      or (output is some(file) and leads_to(standard_error, file.path())) {
+    return Exit.refused.code
+  }
+
+  if leads_to(standard_output, input) or (output is some(file) and leads_to(file.path(), input)) {
     return report(:refused, "the output would go into the save itself")
   }
 
@@ -278,7 +291,7 @@ fn main() -> u8 {
   }
 
   direction: Direction = if options.flatten { :to_steps } else { :to_blocks }
-  if options.output?.file() is some(file) {
+  if output is some(file) {
     print_to_file(save, direction, file)
   } else {
     print_to_stdout(save, direction)

@@ -387,3 +387,15 @@ test "--flatten doesn't try the file if a script is kept" with scenarios {
     }
   })
 }
+
+test "--output doesn't replace the input" with scenarios {
+  with_tool(() => {
+    expect run_command(each("", "--flatten") + " game --output " + each("game", "./game"))
+      == CommandResult {
+        exit_code: 2,
+        stderr: "unflatten: the output would go into the save itself\n",
+      }
+
+    expect read_file("game") == cat
+  })
+}

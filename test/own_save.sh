@@ -1,5 +1,5 @@
 #!/bin/sh
-# Runs the built program, $PROGRAM, with a stream sent to the save that it reads, which mustn't change.
+# Runs the built program, $PROGRAM, with an output sent to the save that it reads, which mustn't change.
 set -eu
 
 # Takes the exit code to expect, and the rest of the command line, with its redirections.
@@ -20,7 +20,8 @@ ln -s game soft_link
 for save in 'script Cat\n1 stop\n' 'script Cat\n1 fly\n' 'not a save\n'; do
   printf "$save" | tee game > original
   for input in game ./game hard_link soft_link '< game' '- < game' '--flatten game' '--flatten < game'; do
-    for output in '>> game' '1<> game' '>> soft_link'; do
+    for output in '>> game' '1<> game' '>> soft_link' '--output game' '--output ./game' \
+        '--output soft_link' '--output hard_link' '--output other >> game'; do
       expect_exit 2 "$input $output 2> err"
       expect_refusal_message
       cmp original game
@@ -37,9 +38,23 @@ done
 # Here the shell has already emptied the save, which mustn't pass for a success.
 expect_exit 2 'game > game 2> err'
 expect_refusal_message
+expect_exit 2 'game --output other > game 2> err'
+expect_refusal_message
+test ! -e other
+
+# Reports mustn't end up in a file that --output leaves as it was.
+printf 'script Cat\n1 stop\n' | tee game > original
+printf 'script Cat\nend\n' > mistaken
+for input in mistaken '--flatten mistaken' absent; do
+  for output in game soft_link; do
+    expect_exit 2 "$input --output $output 2>> game"
+    cmp original game
+  done
+done
 
 # A device may be both input and output, as a terminal is. So may a file that isn't the save.
 expect_exit 0 '< /dev/null > /dev/null 2>&1'
+expect_exit 0 '--output /dev/null < /dev/null 2> /dev/null'
 printf 'script Cat\n1 stop\n' > game
 : > out
 expect_exit 0 'game < out >> out'
