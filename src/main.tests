@@ -399,3 +399,34 @@ test "--output doesn't replace the input" with scenarios {
     expect read_file("game") == cat
   })
 }
+
+test "a kill, a power cut or a failing disk never leaves half a file" with scenarios {
+  command = each("game --output out", "--flatten blocks --output out")
+  is_new = each(false, true)
+  with_tool(() => {
+    write_file("game", "{cat}{cat}")
+    write_file("blocks", "{cat_blocks}{tangled}")
+    if not is_new { write_file("out", game_save) }
+    scenarios.check_all_or_nothing(command)
+  })
+}
+
+test "a full disk is reported, and leaves the file as it was" with scenarios {
+  with_tool(() => {
+    write_file("out", game_save)
+    scenarios.set_disk_fault(:full)
+    expect run_command(each("", "--flatten") + " game --output out") == CommandResult {
+      exit_code: 3,
+      stderr: "unflatten: \"out\" can't be written: the disk is full\n",
+    }
+
+    expect read_file("out") == game_save
+  })
+}
+
+test "two runs that write the same file leave the whole result of one" with scenarios {
+  with_tool(() => {
+    write_file("blocks", game_blocks)
+    scenarios.check_concurrent("game --output out", "--flatten blocks --output out")
+  })
+}

@@ -15,11 +15,20 @@ from stalls import without_stall_notices
 
 
 def expect_run(args, text, code, output, message=""):
+    """Checks what's printed, and then what --output writes."""
     run = subprocess.run([os.environ["PROGRAM"], *args], input=text, capture_output=True, text=True)
     name, stderr = [*args, text[: text.index("\n")]], without_stall_notices(run.stderr)
     assert run.returncode == code, f"{name}: exit code {run.returncode}: {stderr[:500]}"
     assert run.stdout == output, f"{name}: wrong output"
     assert stderr == message, f"{name}: {stderr[:500]}"
+
+    file = Path("result")
+    file.write_text("as it was")
+    if args == ["--flatten"] and code == 1:
+        output, message = "as it was", message + 'unflatten: "result" wasn\'t written\n'
+    run = subprocess.run([os.environ["PROGRAM"], *args, "--output", file], input=text, capture_output=True, text=True)
+    assert (run.returncode, run.stdout, without_stall_notices(run.stderr)) == (code, "", message), name
+    assert file.read_text() == output, f"{name}: wrong file"
 
 
 def expect(scripts, code, output=None, message=""):

@@ -59,3 +59,10 @@ expect_only_this_unflattened("Reopening", "forever\n" + "do hop\n" * 50_000 + el
 # Steps that couldn't be checked may be damaged, as these are, so they mustn't pass in silence.
 steps = "".join(f"{number} do hop\n" for number in range(1, 1_000_001))
 expect_only_this_unflattened("Copying", steps + "fly\n", form="steps")
+
+# Each script's blocks fit in memory, but all 100 MB of them don't, and --output doesn't need them to.
+many = save([Script("Deep", hops_in_choices(1000, 1000))] * 25).encode()
+command, env = [os.environ["PROGRAM"]], {**os.environ, "STET_MEMORY": "64M"}
+printed = subprocess.run(command, input=many, capture_output=True, env=env, check=True).stdout
+subprocess.run([*command, "--output", "blocks"], input=many, capture_output=True, env=env, check=True)
+assert len(printed) > 100_000_000 and Path("blocks").read_bytes() == printed

@@ -1,5 +1,5 @@
 #!/usr/bin/env python3
-"""Checks rules 9 to 11 in NOTES.md on the built program, $PROGRAM, with the old module as the judge."""
+"""Checks rules 9 to 11 and 14 in NOTES.md on the built program, $PROGRAM, with the old module as the judge."""
 
 import os
 import random
@@ -79,3 +79,11 @@ assert len(kept) > 1000 and len(accepted) > len(flattened) > 1000
 assert run(b"".join(flattened))[0] == 0
 code, output, _ = run(b"".join(accepted), "--flatten")
 assert code == 0 and len(load(output.decode())) == len(accepted)
+
+# So it does all that --output writes, and one kept script among the others holds them all back.
+file = Path("new.save")
+assert run(b"".join(accepted), "--flatten", "--output", file) == (0, b"", set())
+assert file.read_bytes() == output
+rejected = next(given for given in edits if given not in accepted)
+code, printed, kept = run(b"".join([*accepted[:1000], rejected, *accepted[1000:]]), "--flatten", "--output", file)
+assert (code, printed, len(kept)) == (1, b"", 1) and file.read_bytes() == output

@@ -1,0 +1,57 @@
+#!/bin/sh
+# Runs the built program, $PROGRAM, with --output on real links, permissions and pipes.
+set -eu
+
+# Takes the exit code to expect, and then the program's arguments.
+expect_exit() {
+  expected=$1 code=0
+  shift
+  "$PROGRAM" "$@" > out 2> err || code=$?
+  test "$code" = "$expected" || { echo "$*: exit code $code" >&2; exit 1; }
+  test ! -s out
+}
+
+printf 'script Cat\n1 stop\n' > steps
+printf 'script Cat\n  stop\n' > blocks
+printf 'script Cat\n  stop\nscript Dog\n  end\n' > mistaken
+mkdir games links
+ln -s ../games/game links/near
+ln -s "$PWD/links/near" far
+
+# A link stays, and the file that it leads to is created, or replaced with the same permissions.
+expect_exit 0 steps --output far
+cmp blocks games/game
+for name in games/game links/near far; do
+  chmod 640 games/game
+  expect_exit 0 --flatten blocks --output "$name"
+  cmp steps games/game
+  expect_exit 1 --flatten mistaken --output "$name"
+  cmp steps games/game
+  expect_exit 0 steps --output "$name"
+  cmp blocks games/game
+  test "$(ls -l games/game | cut -c 1-10)" = -rw-r-----
+done
+test -L far
+test -L links/near
+test "$(ls -A games)" = game
+
+# A pipe gets the whole save, or none of it, even if 100 KB passed before the mistake.
+{ echo 'script Long'; yes 'do hop' | head -n 10000; cat mistaken; } > long
+"$PROGRAM" --flatten long --output /dev/stdout 2> err | cmp /dev/null -
+tail -n 1 err | grep -qxF "unflatten: \"/dev/stdout\" wasn't written"
+
+mkfifo pipe
+timeout 30 cat pipe > piped &
+expect_exit 0 --flatten blocks --output pipe
+wait $!
+cmp steps piped
+test -p pipe
+
+# A failure names FILE as it was typed, and not what it leads to.
+ln -s games folder
+expect_exit 3 steps --output folder
+echo "unflatten: \"folder\" can't be written: it's a folder" | diff - err >&2
+if [ -c /dev/full ]; then
+  expect_exit 3 steps --output /dev/full
+  expect_exit 3 --flatten blocks --output /dev/full
+fi
