@@ -170,6 +170,15 @@ fn print_save(save: Save, direction: Direction, add: fn([u8]) fails io.Error) ->
 }
 
 fn print_to_stdout(save: Save, direction: Direction) -> u8 {
+  // Each part is written once and unchanged, and it's lost just when that write fails.
+  claim print.calls.size == io.write_stdout.calls.size
+  claim before io.write_stdout(output) {
+    (last convert returned outcome and output == outcome.output)
+      or (convert never called and save.preamble?.bytes == output)
+  }
+
+  claim (print failed _) == (io.write_stdout failed _)
+
   print_save(save, direction, output => io.write_stdout(output)) catch e {
     report(:output_lost, "the output is incomplete: {e}")
   }
@@ -178,6 +187,11 @@ fn print_to_stdout(save: Save, direction: Direction) -> u8 {
 // Blocks can be far larger than their save, so they aren't gathered in memory. The file is still
 // only replaced once they've all been added.
 fn recover_to_file(save: Save, file: Path) -> u8 {
+  // The file is replaced whatever was kept, but not if any of the result was lost.
+  claim io.save_or_print.calls.size == 1
+  claim fails == (io.save_or_print failed _)
+  claim if succeeds { print_save returned result }
+
   var code = Exit.none_kept.code
   io.save_or_print(file, add => code = print_save(save, :to_blocks, add))
   code
@@ -185,6 +199,19 @@ fn recover_to_file(save: Save, file: Path) -> u8 {
 
 // The steps are held back until every script has passed, since a pipe couldn't give them back.
 fn flatten_to_file(save: Save, file: Path, name: Str) -> u8 {
+  // The file isn't touched until every script has passed, and then it is.
+  claim before io.save_or_print(_) { print_save returned 0 }
+  claim io.save_or_print.calls.size == if print_save returned 0 { 1 } else { 0 }
+  claim fails == (io.save_or_print failed _)
+
+  // No file is ever written that has a kept script in it, or text before the first.
+  claim before io.save_or_print(_) {
+    save.preamble is none and convert.calls.size == save.scripts.size and not is_any_kept()
+  }
+
+  // Otherwise the last report says so.
+  claim after print_save returned 1 { last report(_, "\"{name}\" wasn't written") returned _ }
+
   var steps = List<u8>()
   code = print_save(save, :to_steps, output => steps.extend(output))
   if code != Exit.none_kept.code { return report(:some_kept, "\"{name}\" wasn't written") }
@@ -220,11 +247,18 @@ spec fn is_unreadable() -> Bool {
   io.reader_or_stdin failed _ or io.Reader.read_all failed _ or saves.split failed _
 }
 
+spec fn is_apart(written: Path, file: Path) -> Bool {
+  any leads_to(first, second) returned false {
+    identical(first, written) and identical(second, file)
+  }
+}
+
 fn main() -> u8 {
-  // The save is only read. Nothing is printed but its parts, reports and the command's usage.
+  // Nothing is printed or written but the save's parts, reports and the command's usage.
   claim never uses files except [files.read, io.save_or_print]
   claim never uses Stdout except [io.write_stdout, io.save_or_print, cli.read, cli.report]
   claim never uses io.write_stdout except [print_to_stdout]
+  claim never uses io.save_or_print except [recover_to_file, flatten_to_file]
   claim never uses Log except [report, cli.report]
 
   // It's the command's own outputs that are compared with the save, and standard error with FILE.
@@ -237,6 +271,24 @@ fn main() -> u8 {
       } else {
         identical(written, standard_error) and identical(options.output?.path(), file)
       }
+  }
+
+  // The only file that's written is FILE, once it's been compared with the save and standard error.
+  claim before io.save_or_print(written) {
+    last cli.read<Options> returned options
+      and written is some(file)
+      and identical(options.output?.path(), written)
+      and is_apart(file, options.save?.path() else standard_input)
+      and is_apart(standard_error, file)
+  }
+
+  // With a FILE, nothing is printed. With --flatten, it's only written if nothing was kept.
+  claim before io.write_stdout(_) {
+    last cli.read<Options> returned options and options.output?.path() is none
+  }
+
+  claim before io.save_or_print(_) {
+    last cli.read<Options> returned options and (print_save returned 0 or not options.flatten)
   }
 
   // What's read is the file that was named, or else standard input, however long it is.
@@ -261,14 +313,19 @@ fn main() -> u8 {
     last cli.read<Options> returned options and (chosen is :to_steps) == options.flatten
   }
 
-  // Only a bad command line, a failed read, a refused save or a stream that leads to the save keeps
-  // that from happening.
-  claim print_save called or cli.read failed _ or is_unreadable() or leads_to returned true
+  // Only a bad command line, a failed read, a refused save, an output that leads where it mustn't
+  // or a FILE that can't be written keeps that from happening.
+  claim print_save called
+    or cli.read failed _
+    or is_unreadable()
+    or leads_to returned true
+    or io.save_or_print failed _
 
   // The exit code says how it went.
-  claim every print_save returned code { result == code }
-  claim if print_save failed _ { result == 3 }
+  claim io.save_or_print failed _ or every print_save returned code { result == code }
+  claim if print_save failed _ or io.save_or_print failed _ { result == 3 }
   claim if is_unreadable() or leads_to returned true { result == 2 }
+  claim if result == 2 { io.save_or_print never called }
 
   options = cli.read<Options>("unflatten") catch e { return cli.report(e) }
   path = if options.save is some(save) { save.path() } else { none }
