@@ -48,7 +48,6 @@
 - Names, actions, conditions and counts are any non-empty text without CR or LF. They're never
   interpreted, and are printed as saved, control characters included. Reports escape those.
 - If standard error leads to the save, the command refuses without a message, which would change it.
-  So it does if standard error leads to a regular FILE, which reports would change or be lost with.
 - Standard output that leads to the save is refused with `--output` too, since the shell may have
   emptied the save.
 - Two scripts may have the same name.
@@ -75,4 +74,5 @@
 - FILE's folder has to exist and be writable, and a FILE that the user may not write isn't replaced. A
   link that leads nowhere gets its file created. Other hard links to FILE keep the old contents.
 - A FILE that's a pipe, a device or an open stream such as /dev/stdout is written to, and not replaced.
-  Recovery may leave part of a result there, as it may on standard output.
+  Recovery may leave part of a result there, as it may on standard output. A link to a device can't
+  be written.

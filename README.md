@@ -49,13 +49,35 @@ or standard output or standard error leads to the save itself. Don't write `unfl
 the shell empties x before the command starts. The runtime exits with 102 if the save itself doesn't
 fit in memory, and with 101 if `--help` can't be written.
 
+## Writing to a file
+`> game.save` empties a working save before anything is checked, so use `--output FILE` instead. What
+would have been printed goes to FILE, with the same reports and exit code. FILE is created, or replaced
+without asking, in one go after the last script, so a regular file is never left half written. It keeps
+its permissions, and if it's a symbolic link, the file that it leads to is replaced. `--output -` is the
+same as leaving the option out.
+
+| Exit code | Recovery | `--flatten` |
+|-|-|-|
+| 0 | FILE is written | FILE is written, even after the notice of other blocks |
+| 1 | FILE is written, with the kept scripts in it | Nothing is written or printed |
+| 2 | Nothing is written | Nothing is written |
+| 3 | FILE couldn't be written | FILE couldn't be written |
+
+When `--flatten` exits 1, or FILE can't be written, the last report says so:
+
+    unflatten: "game.save" wasn't written
+    unflatten: "missing/game.blocks" can't be written: no such file or folder
+
+The input is never changed, so a FILE that is the input is refused with exit code 2. So is a regular
+FILE that standard error leads to, without a message.
+
 ## Saving an edit
-`unflatten --flatten [FILE]` reads what the command prints, edited or not, and prints a save. Here is
+`unflatten --flatten [SAVE]` reads what the command prints, edited or not, and prints a save. Here is
 a whole round, in which the cat chases forever instead of three times. Any editor will do for `sed`.
 
-    tmp/main examples/chase.save > chase.blocks                # recover
+    tmp/main examples/chase.save --output chase.blocks         # recover
     sed 's/repeat 3/forever/' chase.blocks > edited.blocks     # edit
-    tmp/main --flatten edited.blocks > new.save                # flatten
+    tmp/main --flatten edited.blocks --output new.save         # flatten
 
 edited.blocks is on the left, and new.save is on the right. `tmp/main new.save` opens it again.
 
@@ -159,7 +181,7 @@ src/flattening.stet has the table above, and src/save_text.stet has how a save i
 src/block_text.stet, has how edited blocks are written. The longer proofs are in src/proofs/.
 
 **Proved:**
-- *Reading.* The command reads the file that was named, or else standard input, and writes no file.
+- *Reading.* The command reads the file that was named, or else standard input.
   It refuses what it has read just when there's text but no `script` line, and otherwise cuts it
   before each such line and nowhere else. Only one byte order mark at the very start, and the empty
   lines before any text, are dropped.
@@ -179,12 +201,17 @@ src/block_text.stet, has how edited blocks are written. The longer proofs are in
 - *Printing.* Unless output is lost, every script in the bytes that were read is printed, once and in
   order. One that isn't recovered or flattened is printed byte for byte. So is any text before the
   first script, which comes first. Only these and `--help` go to standard output.
+- *Writing.* No file is written but the one that `--output` names, and standard output then gets no
+  copy. It isn't written on exit code 2, nor until it's been compared with the input and standard
+  error. Recovery writes it whatever was kept. `--flatten` writes it just when every script has been
+  through and nothing was kept, and otherwise reports that it wasn't written.
 - *Reporting.* Each kept script that's printed gets one report, with its line, its name (if that's
   UTF-8) and its reason. The reason is what loading, reading, nesting, reopening or the old module
   really answered for that script, or else its task really was stopped. Text before the first script
   gets one report too, with its first line's number.
 - *The exit code* is 1 if any script or text was kept and 0 if none was, or else 2 if the input isn't
-  a readable save or a stream was found to lead to it, or 3 if output was lost.
+  a readable save or an output was found to lead where it mustn't, or 3 if output was lost or FILE
+  couldn't be written.
 - Each script is loaded or read, nested, laid out and checked in a task that can be stopped by itself.
 - No index, sum or contract in the command's own code can fail.
 
@@ -217,6 +244,11 @@ blocks. If it doesn't, the script is kept as blocks. It's proved that this check
   from fewer kinds of line, is compared with a model.
 - If Python dies, only that script is kept, and it's reported as a crash. The test uses a stand-in.
 - If a script needs more memory than the command may use, only that script is kept, and it's reported.
-- A stream that leads to the save is noticed before anything is written.
+- FILE gets the very bytes that would have been printed, so the old loader loads all that
+  `--flatten --output` writes. That's run on the same 5,000 scripts, and on the largest ones.
+- FILE is never half written. A kill, a power cut and a failing disk are simulated at each file
+  operation, and so is a second run at the same time. Links, permissions and pipes are tried for real.
+- A stream or a FILE that leads to the save is noticed before anything is written, and so is standard
+  error that leads to FILE.
 - The wording of each reason, which damage and which line or step it points to, the other messages,
   and the exit code for wrong arguments.

@@ -30,8 +30,13 @@ diff - reports <<'END'
 unflatten: line 12: "Mouse" is kept as steps: its jumps can't be nested, at step 1
 END
 
-sed 's/repeat 3/forever/' out > edited.blocks
-"$PROGRAM" --flatten edited.blocks > new.save 2> err
+code=0
+"$PROGRAM" "$(dirname "$0")/../examples/chase.save" --output chase.blocks 2> err || code=$?
+test "$code" = 1
+cmp out chase.blocks
+
+sed 's/repeat 3/forever/' chase.blocks > edited.blocks
+"$PROGRAM" --flatten edited.blocks --output new.save 2> err
 python3 "$(dirname "$0")/stalls.py" < err > reports
 test ! -s reports
 
