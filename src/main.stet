@@ -327,6 +327,12 @@ fn main() -> u8 {
   claim if is_unreadable() or leads_to returned true { result == 2 }
   claim if result == 2 { io.save_or_print never called }
 
+  // It also says whether FILE was written.
+  claim after cli.read<Options> returned options {
+    options.output?.path() is none
+      or (io.save_or_print returned _) == (result == 0 or (result == 1 and not options.flatten))
+  }
+
   options = cli.read<Options>("unflatten") catch e { return cli.report(e) }
   path = if options.save is some(save) { save.path() } else { none }
   input = path else standard_input
