@@ -181,10 +181,10 @@ src/flattening.stet has the table above, and src/save_text.stet has how a save i
 src/block_text.stet, has how edited blocks are written. The longer proofs are in src/proofs/.
 
 **Proved:**
-- *Reading.* The command reads the file that was named, or else standard input.
-  It refuses what it has read just when there's text but no `script` line, and otherwise cuts it
-  before each such line and nowhere else. Only one byte order mark at the very start, and the empty
-  lines before any text, are dropped.
+- *Reading.* The command reads the file that was named, or else standard input. It refuses what it has
+  read just when there's text but no `script` line, and otherwise cuts it before each such line and
+  nowhere else. Only one byte order mark at the very start, and the empty lines before any text, are
+  dropped.
 - *Loading.* A script is loaded just when its bytes spell one out as the old module would, with no
   jump past its end, and it gets that name and those steps. Line endings and empty lines don't count.
 - *Recovering.* The recovered blocks flatten to exactly those steps. They hold all of the actions,
@@ -200,11 +200,12 @@ src/block_text.stet, has how edited blocks are written. The longer proofs are in
   text than those blocks would have.
 - *Printing.* Unless output is lost, every script in the bytes that were read is printed, once and in
   order. One that isn't recovered or flattened is printed byte for byte. So is any text before the
-  first script, which comes first. Only these and `--help` go to standard output.
-- *Writing.* No file is written but the one that `--output` names, and standard output then gets no
-  copy. It isn't written on exit code 2, nor until it's been compared with the input and standard
-  error. Recovery writes it whatever was kept. `--flatten` writes it just when every script has been
-  through and nothing was kept, and otherwise reports that it wasn't written.
+  first script, which comes first. Only these and `--help` go to standard output. That FILE gets the
+  same bytes is only tested.
+- *Writing.* No file is written but the one that `--output` names, in place of standard output, and not
+  before it's been compared with the input and standard error. The write succeeds just when the exit
+  code is 0, or 1 in recovery, and isn't tried on 2. `--flatten` only tries it once every script has
+  been through with nothing kept, and otherwise reports that it wasn't written.
 - *Reporting.* Each kept script that's printed gets one report, with its line, its name (if that's
   UTF-8) and its reason. The reason is what loading, reading, nesting, reopening or the old module
   really answered for that script, or else its task really was stopped. Text before the first script
