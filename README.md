@@ -194,26 +194,25 @@ src/block_text.stet, has how edited blocks are written. The longer proofs are in
   That's for scripts whose name and slots aren't empty, and have no CR or LF.
 - *Reading edits.* A script's blocks are read just when it has a name and its lines write blocks out
   with none of the mistakes above. It gets that name and those very blocks, with their slots unchanged.
-- *Flattening.* Steps are told from blocks by the rule above. They're copied, and pass in silence just
-  when they load, unless their task was stopped. What's printed for a flattened script is the old
-  module's answer for the blocks that were read. It gets a notice just when recovery prints other
-  text than those blocks would have.
+- *Flattening.* Steps are told from blocks by the rule above. They're copied, and are reported just
+  when they don't load or the work on them was stopped. Blocks are handed to the old module as text,
+  and what's printed is its answer. They get a notice just when recovery gives back different text.
+  Turning the child's blocks into that text, with none lost or changed, is only tested.
 - *Printing.* Unless output is lost, every script in the bytes that were read is printed, once and in
   order. One that isn't recovered or flattened is printed byte for byte. So is any text before the
   first script, which comes first. Only these and `--help` go to standard output. That FILE gets the
   same bytes is only tested.
-- *Writing.* No file is written but the one that `--output` names, in place of standard output, and not
-  before it's been compared with the input and standard error. The write succeeds just when the exit
-  code is 0, or 1 in recovery, and isn't tried on 2. `--flatten` only tries it once every script has
-  been through with nothing kept, and otherwise reports that it wasn't written.
+- *Writing.* The command writes no file but FILE, which takes the place of standard output. The write
+  succeeds just when the exit code is 0, or 1 in recovery, and isn't tried on 2. `--flatten` doesn't try
+  it until every script has passed. If anything was kept, it reports that FILE wasn't written. FILE is
+  always checked against the input and standard error first, but finding a match is only tested.
 - *Reporting.* Each kept script that's printed gets one report, with its line, its name (if that's
-  UTF-8) and its reason. The reason is what loading, reading, nesting, reopening or the old module
-  really answered for that script, or else its task really was stopped. Text before the first script
-  gets one report too, with its first line's number.
-- *The exit code* is 1 if any script or text was kept and 0 if none was, or else 2 if the input isn't
-  a readable save or an output was found to lead where it mustn't, or 3 if output was lost or FILE
-  couldn't be written.
-- Each script is loaded or read, nested, laid out and checked in a task that can be stopped by itself.
+  UTF-8) and its reason. The reason is what really went wrong with that script. Text before the first
+  script gets one report too, with its first line's number.
+- *The exit code* is 2 if the input isn't a readable save, or the command finds that an output leads to
+  the input, or standard error to FILE. It's 3 if output was lost or FILE couldn't be written.
+  Otherwise, with the right arguments, it's 1 if any script or text was kept, and 0 if none was.
+- The work on each script can be stopped by itself, as it is when memory runs out or Python dies.
 - No index, sum or contract in the command's own code can fail.
 
 These proofs don't cover running out of memory or stack, or any Python code. They take the standard
@@ -222,10 +221,11 @@ library's word for reading, splitting lines, escaping and writing.
 **Checked on every run:** The old module reads the very text that's about to be printed, and has to
 give back the saved script, apart from line endings and empty lines. If it doesn't, the script is
 kept as steps. It's proved that this check can't be skipped, and that it compares with the saved
-bytes. Nothing else but tests covers how blocks are turned into text.
+bytes. How blocks are turned into text isn't proved, so in recovery this check is what covers it.
 
-With `--flatten`, recovery is run on the very steps that are about to be printed, and has to give
-blocks. If it doesn't, the script is kept as blocks. It's proved that this check can't be skipped.
+With `--flatten`, recovery is run on the very steps that are about to be printed for a script's blocks,
+and has to give blocks. If it doesn't, the script is kept as blocks. It's proved that this check can't
+be skipped. It shows that the steps will open again, but wouldn't notice a lost block.
 
 **Only tested:**
 - The two descriptions match the old module. Its steps are compared with a model on random scripts,
@@ -245,6 +245,7 @@ blocks. If it doesn't, the script is kept as blocks. It's proved that this check
   from fewer kinds of line, is compared with a model.
 - If Python dies, only that script is kept, and it's reported as a crash. The test uses a stand-in.
 - If a script needs more memory than the command may use, only that script is kept, and it's reported.
+  `--flatten --output` also holds the whole new save in memory, so it runs short sooner.
 - FILE gets the very bytes that would have been printed, so the old loader loads all that
   `--flatten --output` writes. That's run on the same 5,000 scripts, and on the largest ones.
 - FILE is never half written. A kill, a power cut and a failing disk are simulated at each file
