@@ -55,3 +55,50 @@ The ticket, README.md or NOTES.md allows each of these, but they could hurt a us
 - SIGINT, SIGTERM, SIGHUP and SIGKILL during a run, a limit on file size, and six runs at once on one
   FILE. It was always whole or as it had been.
 - Not tried: a FILE or folder that the user may not write, since I ran as root.
+
+## 2027-01-09, a second look at the same code (b8339f4)
+
+### Bugs
+I found no new ones. The code hasn't changed, so the two above are still open.
+
+### For the owner to decide
+These are in addition to the six above. The worst is first.
+
+1. **Input that's cut short replaces a working save, with exit 0 and no report.** Refusing empty input
+   (1 above) wouldn't stop this.
+   - Take `script Cat`, `do move 100`, `do hide`, `script Dog`, `do bark`, cut off after `do move 1`.
+     `--flatten --output game.save` writes a cat that moves 1, and no dog. Recovery takes a save that's
+     cut in the same place, as the old loader does.
+   - In `timeout 0.5 unflatten big.save | unflatten --flatten --output game.save`, game.save was left
+     with 23,240 of its 150,000 scripts, and the second command exited 0.
+   - A cut between lines can't be seen, but the old module and recovery end every line that they write.
+     Should a last line with no ending get a notice?
+2. **A teacher who saves a child's game can lock her out of it.** game.save belongs to the child, with
+   the teachers' group and mode 660. A teacher who may write it, but may not give files away, runs
+   `--flatten edited.blocks --output game.save`. It exits 0 in silence, and the mode and group are kept,
+   but the teacher is now the owner. Unless the child is in that group, she can't read it. Does "keeps
+   its permissions" cover the owner? Root does keep it.
+3. **A `chmod` during recovery is undone.** FILE was 644 when `unflatten big.save --output FILE` began,
+   was made 600 while it ran, and ended as 644, with exit 0. It takes a save that's large enough to run
+   for a moment.
+4. **A named pipe's reader waits for ever when `--flatten` exits 1,** since FILE is never opened. With
+   `> pipe` it would end.
+5. **Two more FILEs that the user may write exit 3,** which NOTES.md doesn't say. One is her own, with
+   mode 640 and a group that she isn't in. The other is someone else's, with mode 666, in a folder like
+   /tmp. Both are left as they were, and the message says why.
+
+### What I tried
+- 2.3 million scripts: all with up to six blocks, counting an `else` as one, and all with six inside a
+  `forever`. `repeat` and `stop` were left out. Each was recovered, and its blocks flattened to the old
+  module's steps. The notice came just when it opened as other blocks. Only ones with an `else` that ends
+  in `next turn` came back deeper, as NOTES.md says.
+- Permissions, as root without its power to override them: a read-only or write-only FILE, and folders
+  that are read-only, write-only or search-only. Also umasks, access lists, and others' files and links.
+- A save and its blocks cut at every byte. Damage was reported just when the old loader refused the save,
+  and it loaded every FILE that was flattened. Also saves joined together, UTF-16, and CR line endings.
+- Changes during a run: FILE replaced, its link pointed elsewhere, its folder moved or removed, the hidden
+  file removed, the input emptied, and a 15 s pause. No FILE was half written.
+- The real Python killed 33 times in a run of 150,000 scripts. 16 were kept and reported, and none was
+  lost. Under many limits on the command's memory or on Python's, a script that didn't fit was kept.
+- Terminals, sockets, non-blocking pipes, a stalled reader of standard error, and the command piped into
+  itself. Also odd arguments and file names, no environment, a small stack, few descriptors and busy cores.
