@@ -368,6 +368,24 @@ test "--output writes nothing if the command is refused" with scenarios {
   })
 }
 
+test "--output refuses an empty save, whether or not FILE exists" with scenarios {
+  (option, input) = (each("", "--flatten"), each("", "{mark}\n\r\n"))
+  had: Text? = each(none, game_save)
+  with_tool(() => {
+    if had is some(text) { write_file("game.save", text) }
+    expect run_command("{option} --output game.save", input) == CommandResult {
+      exit_code: 2,
+      stderr: "unflatten: \"game.save\" wasn't written: there are no scripts\n",
+    }
+
+    expect read_file("game.save") == had
+
+    // A heading alone is still a script.
+    expect run_command("{option} --output game.save", input: "script Fish\n") == CommandResult {}
+    expect read_file("game.save") == "script Fish\n"
+  })
+}
+
 test "a file that can't be written is reported by its name" with scenarios {
   with_tool(() => {
     command = each("", "--flatten") + " --output missing/game.blocks"
