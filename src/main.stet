@@ -282,6 +282,9 @@ fn main() -> u8 {
       and is_apart(standard_error, file)
   }
 
+  // It's never written from an input that has no scripts, which would wipe it.
+  claim before io.save_or_print(_) { last saves.split returned save and save.scripts.size > 0 }
+
   // With a FILE, nothing is printed. With --flatten, it's only written if nothing was kept.
   claim before io.write_stdout(_) {
     last cli.read<Options> returned options and options.output?.path() is none
