@@ -1,9 +1,7 @@
 # Notes
 
 ## Open questions
-- Should `--output` be allowed to name the input, as in `unflatten game --output game`? The ticket has
-  FILE replaced without asking, but rule 7 says that the input is never changed. For now the rule wins:
-  the command refuses with exit code 2, by whichever name or link FILE leads to the input.
+None.
 
 ## Rules that must always hold
 1. A recovered script flattens back to exactly the steps that were saved.
@@ -23,6 +21,7 @@
 13. A regular FILE that `--output` names ends up with the whole result, or is just as it was, or is
     still absent. It's never left half written.
 14. The old loader can load every file that `--flatten --output` writes.
+15. `--output` never writes FILE from an input that has no scripts.
 
 ## Other rules
 - legacy/flat_saves.py defines the platform's format and blocks.
@@ -43,8 +42,8 @@
   script is kept and reported, and the others are still recovered. The runtime may print a trace
   before the report. The save itself has to fit in memory.
 - Lines may end in LF or CR LF, and empty lines are ignored. Blocks are printed with LF.
-- An empty save has no scripts, and isn't an error. A byte order mark alone, or with only empty lines
-  after it, is an empty save.
+- An empty save has no scripts, and is only an error with `--output FILE`, whatever kind of file that
+  is. A byte order mark alone, or with only empty lines after it, is an empty save.
 - Names, actions, conditions and counts are any non-empty text without CR or LF. They're never
   interpreted, and are printed as saved, control characters included. Reports escape those.
 - If standard error leads to the save, the command refuses without a message, which would change it.
@@ -66,8 +65,7 @@
 - Messages call the input a save, and the operand SAVE, with `--flatten` too. A misspelled
   option is refused as any unknown one is, and the message suggests the right one.
 - `--flatten` doesn't try FILE until every script has passed, so with a kept script it exits 1 even if
-  FILE couldn't have been written. It holds the new save in memory until then. With no scripts it exits
-  0, and so empties FILE.
+  FILE couldn't have been written. It holds the new save in memory until then.
 - Recovery gathers its result in a hidden file beside FILE, so it needs no more memory than printing
   does. It stops as soon as that can't be written, and doesn't report the scripts that are left. A run
   that's killed may leave the hidden file behind, and the next one that writes FILE removes it.

@@ -68,6 +68,15 @@ When `--flatten` exits 1, or FILE can't be written, the last report says so:
     unflatten: "game.save" wasn't written
     unflatten: "missing/game.blocks" can't be written: no such file or folder
 
+An empty save is refused with exit code 2, in both directions, whether or not FILE exists. A heading
+alone is still a script.
+
+    unflatten: "game.save" wasn't written: there are no scripts
+
+Input that was cut short later on can't be told from an edit, so it's taken as given, and replaces FILE.
+So **don't pipe into `--output`**: if the command before it fails partway, FILE gets part of a game.
+Write a file first, check that command's exit code, and then name the file.
+
 The input is never changed, so a FILE that is the input is refused with exit code 2. So is a regular
 FILE that standard error leads to, without a message.
 

@@ -221,6 +221,10 @@ fn flatten_to_file(save: Save, file: Path, name: Str) -> u8 {
 }
 
 fn print_to_file(save: Save, direction: Direction, file: cli.File) -> u8 {
+  if save.scripts.is_empty() {
+    return report(:refused, "\"{file.text()}\" wasn't written: there are no scripts")
+  }
+
   match direction {
     :to_blocks => recover_to_file(save, file.path())
     :to_steps => flatten_to_file(save, file.path(), file.text())
@@ -245,6 +249,13 @@ fn leads_to(written: Path, file: Path) -> Bool {
 
 spec fn is_unreadable() -> Bool {
   io.reader_or_stdin failed _ or io.Reader.read_all failed _ or saves.split failed _
+}
+
+spec fn has_nothing_to_write() -> Bool {
+  last cli.read<Options> returned options
+    and options.output?.path() is not none
+    and last saves.split returned save
+    and save.scripts.size == 0
 }
 
 spec fn is_apart(written: Path, file: Path) -> Bool {
@@ -321,13 +332,14 @@ fn main() -> u8 {
   claim print_save called
     or cli.read failed _
     or is_unreadable()
+    or has_nothing_to_write()
     or leads_to returned true
     or io.save_or_print failed _
 
   // The exit code says how it went.
   claim io.save_or_print failed _ or every print_save returned code { result == code }
   claim if print_save failed _ or io.save_or_print failed _ { result == 3 }
-  claim if is_unreadable() or leads_to returned true { result == 2 }
+  claim if is_unreadable() or has_nothing_to_write() or leads_to returned true { result == 2 }
   claim if result == 2 { io.save_or_print never called }
 
   // It also says whether FILE was written.

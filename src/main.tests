@@ -337,6 +337,17 @@ test "--output gets just what would have been printed, if that's fit to use" wit
   with_tool(() => {
     if had is some(text) { write_file("out", text) }
     printed = run_command(option, input)
+    if input.is_empty() {
+      expect printed == CommandResult {}
+      expect run_command("{option} --output ./out", input) == CommandResult {
+        exit_code: 2,
+        stderr: "unflatten: \"./out\" wasn't written: there are no scripts\n",
+      }
+
+      expect read_file("out") == had
+      return
+    }
+
     is_held_back = option == "--flatten" and printed.exit_code == 1
     last_report = if is_held_back { "unflatten: \"./out\" wasn't written\n" } else { "" }
     expect run_command("{option} --output ./out", input)

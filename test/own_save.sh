@@ -54,7 +54,9 @@ done
 
 # A device may be both input and output, as a terminal is. So may a file that isn't the save.
 expect_exit 0 '< /dev/null > /dev/null 2>&1'
-expect_exit 0 '--output /dev/null < /dev/null 2> /dev/null'
+expect_exit 2 '--output /dev/null < /dev/null 2> err'
+echo "unflatten: \"/dev/null\" wasn't written: there are no scripts" | diff - err >&2
+expect_exit 0 'original --output /dev/null 2> /dev/null'
 printf 'script Cat\n1 stop\n' > game
 : > out
 expect_exit 0 'game < out >> out'
