@@ -397,6 +397,36 @@ test "--output refuses an empty save, whether or not FILE exists" with scenarios
   })
 }
 
+test "forgetting --flatten leaves a working save alone" with scenarios {
+  with_tool(() => {
+    write_file("game.save", "{game_save}script Fish\n")
+    write_file("game.blocks", "script Cat\n  repeat 5\n    do hop\n  end\n{mouse}script Fish\n")
+    expect run_command("game.blocks --output game.save") == CommandResult {
+      exit_code: 1,
+      stderr: "unflatten: line 1: \"Cat\" is kept as steps: "
+        + "a step is missing or out of order, on line 2\n"
+        + "unflatten: line 5: \"Mouse\" is kept as steps: its jumps can't be nested, at step 1\n"
+        + "unflatten: \"game.save\" wasn't written: blocks need --flatten\n",
+    }
+
+    expect read_file("game.save") == "{game_save}script Fish\n"
+  })
+}
+
+test "blocks among steps that can be recovered are still written" with scenarios {
+  with_tool(() => {
+    mixed = "script Cat\ndo hop\nscript Dog\n1 do bark\n"
+    expect run_command("--output mixed.blocks", input: mixed) == CommandResult {
+      exit_code: 1,
+      stderr: "unflatten: line 1: \"Cat\" is kept as steps: "
+        + "a step is missing or out of order, on line 2\n",
+    }
+
+    expect run_command("--flatten mixed.blocks")
+      == CommandResult { stdout: "script Cat\n1 do hop\nscript Dog\n1 do bark\n" }
+  })
+}
+
 test "a file that can't be written is reported by its name" with scenarios {
   with_tool(() => {
     command = each("", "--flatten") + " --output missing/game.blocks"
