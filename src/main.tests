@@ -413,6 +413,61 @@ test "forgetting --flatten leaves a working save alone" with scenarios {
   })
 }
 
+// A script's lines after its heading, with what the ticket's rule makes of them.
+table Body       | text: Str                       | gives_block: Bool | begins_as_blocks: Bool {
+  nothing        | ""                              | false             | false
+  empty_lines    | "\n\r\n"                        | false             | false
+  steps          | "1 stop\n"                      | true              | false
+  late_steps     | "\r\n\n1 jump 1\r\n"            | true              | false
+  tangled_steps  | "1 jump 3\n2 stop\n3 count 2\n" | false             | false
+  damaged_steps  | "0 stop\n"                      | false             | false
+  steps_first    | "9\n  stop\n"                   | false             | false
+  blocks         | "  stop\n"                      | false             | true
+  late_blocks    | "\n\r\nstop\n"                  | false             | true
+  indented_steps | " 1 stop\n"                     | false             | true
+  spaces_first   | " \n1 stop\n"                   | false             | true
+  returns        | "\r\r\n"                        | false             | true
+}
+
+test "recovery holds FILE back just when it was given blocks and recovered none" (
+  first: Body,
+  others: List<Body>,
+  top: Bool,
+  last_return: Bool,
+  is_new: Bool,
+) with scenarios {
+  bodies = [first] + others.first_items(3)
+  input = (if top { "feed the cat\n" } else { "" })
+    + bodies.map(body => "script Cat\n{body.text}").join("")
+    + (if last_return { "\r" } else { "" })
+  had: Text? = if is_new { none } else { game_save }
+  is_held_back =
+    bodies.any(body => body.begins_as_blocks) and not bodies.any(body => body.gives_block)
+  last_report = "unflatten: \"./out\" wasn't written: blocks need --flatten\n"
+  with_tool(() => {
+    if had is some(text) { write_file("out", text) }
+    printed = run_command("", input)
+    written = run_command("--output ./out", input)
+    if is_held_back {
+      expect written == CommandResult { exit_code: 1, stderr: printed.stderr + last_report }
+      expect read_file("out") == had
+    } else {
+      expect written == CommandResult { exit_code: printed.exit_code, stderr: printed.stderr }
+      expect read_file("out") == printed.stdout
+    }
+  })
+}
+
+test "a save isn't lost by recovering its own blocks over it" with scenarios {
+  parts = ["", cat, tangled, "script Fish\n", "script Dog\n1 stop\n"]
+  save = each(parts) + each(parts) + each(parts)
+  with_tool(() => {
+    write_file("game", save)
+    _ = run_command("--output game", input: run_command("game").stdout)
+    expect read_file("game") == save
+  })
+}
+
 test "blocks among steps that can be recovered are still written" with scenarios {
   with_tool(() => {
     mixed = "script Cat\ndo hop\nscript Dog\n1 do bark\n"
