@@ -1,7 +1,9 @@
 # Notes
 
 ## Open questions
-None.
+- Which should a user hear of first, if she forgot `--flatten` and FILE can't be written either? Recovery
+  begins to write before it knows whether a block will come back. So for now it exits 3, and says why
+  FILE can't be written. FILE is left alone either way.
 
 ## Rules that must always hold
 1. A recovered script flattens back to exactly the steps that were saved.
@@ -22,6 +24,8 @@ None.
     still absent. It's never left half written.
 14. The old loader can load every file that `--flatten --output` writes.
 15. `--output` never writes FILE from an input that has no scripts.
+16. If recovery gets any block back, FILE gets the whole result, kept scripts included, unless it can't
+    be written.
 
 ## Other rules
 - legacy/flat_saves.py defines the platform's format and blocks.
@@ -69,6 +73,8 @@ None.
 - Recovery gathers its result in a hidden file beside FILE, so it needs no more memory than printing
   does. It stops as soon as that can't be written, and doesn't report the scripts that are left. A run
   that's killed may leave the hidden file behind, and the next one that writes FILE removes it.
+- A heading alone gives no block and isn't blocks, and nor does text before the first script count,
+  when recovery decides whether blocks need `--flatten`. A line of only spaces does count as blocks.
 - FILE's folder has to exist and be writable, and a FILE that the user may not write isn't replaced. A
   link that leads nowhere gets its file created. Other hard links to FILE keep the old contents.
 - A FILE that's a pipe, a device or an open stream such as /dev/stdout is written to, and not replaced.

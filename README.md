@@ -59,7 +59,7 @@ same as leaving the option out.
 | Exit code | Recovery | `--flatten` |
 |-|-|-|
 | 0 | FILE is written | FILE is written, even after the notice of other blocks |
-| 1 | FILE is written, with the kept scripts in it | Nothing is written or printed |
+| 1 | FILE is written, with the kept scripts in it, unless blocks need `--flatten` | Nothing is written or printed |
 | 2 | Nothing is written | Nothing is written |
 | 3 | FILE couldn't be written | FILE couldn't be written |
 
@@ -67,6 +67,15 @@ When `--flatten` exits 1, or FILE can't be written, the last report says so:
 
     unflatten: "game.save" wasn't written
     unflatten: "missing/game.blocks" can't be written: no such file or folder
+
+In case `--flatten` was forgotten, recovery leaves a regular or absent FILE alone if not one block was
+recovered, and in some script the first non-empty line after the heading doesn't begin with a digit. It
+prints no script and exits 1, and after the usual reports it says:
+
+    unflatten: "game.save" wasn't written: blocks need --flatten
+
+Any other result is written, even if all of its scripts are tangled, and so is a pipe, a device or an
+open stream. So **blocks that are mixed with steps that can be recovered are still written**.
 
 An empty save is refused with exit code 2, in both directions, whether or not FILE exists. A heading
 alone is still a script.

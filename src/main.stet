@@ -12,7 +12,9 @@ import ./edits
 import ./nesting
 import ./old_module { OldModule }
 import ./outcomes { Outcome }
+import ./output_file
 import ./recovery
+import ./save_text { begins_as_steps, has_body }
 import ./saves { Preamble, Save, Saved }
 import ./saving
 
@@ -47,6 +49,13 @@ table Exit    | code: u8 {
   output_lost | 3
 }
 
+// How printing a save went. A body has passed if a script with more than a heading got no notice,
+// which in recovery means that a block came back.
+data Printed { code: u8, has_any_body_passed: Bool }
+
+// Recovery was given blocks, and got none back, so its result mustn't replace a file.
+type NeedsFlatten {}
+
 fn report(exit: Exit, message: Str) -> u8 {
   // The message is logged once, with its control characters escaped.
   claim io.report.calls.size == 1
@@ -75,11 +84,19 @@ spec fn is_any_kept() -> Bool {
   }
 }
 
+spec fn has_any_body_passed() -> Bool {
+  any convert(script) returned outcome { outcome.notice is none and has_body(script.bytes) }
+}
+
+spec fn has_blocks(save: Save) -> Bool {
+  any script in save.scripts { has_body(script.bytes) and not begins_as_steps(script.bytes) }
+}
+
 // Passes on the next part of the result. Claims name this function, since they can't name `add`.
 fn print(output: [u8], add: fn([u8]) fails io.Error) { add(output) }
 
-// Prints the scripts in order, reports each one that has a notice, and returns the exit code.
-fn print_scripts(scripts: [Saved], direction: Direction, add: fn([u8]) fails io.Error) -> u8 {
+// Prints the scripts in order, and reports each one that has a notice.
+fn print_scripts(scripts: [Saved], direction: Direction, add: fn([u8]) fails io.Error) -> Printed {
   claim before convert(_, chosen) { chosen == direction }
 
   // Each write is the outcome of the next script in order, and no script is left out.
@@ -105,10 +122,13 @@ fn print_scripts(scripts: [Saved], direction: Direction, add: fn([u8]) fails io.
   // There's a report for each notice, and the exit code says whether any script was kept.
   claim if succeeds { report.calls.size == notice_count() }
   claim if succeeds {
-    result == if is_any_kept() { 1 } else { 0 }
+    result.code == if is_any_kept() { 1 } else { 0 }
   }
 
-  var code = Exit.none_kept.code
+  claim if succeeds { result.code <= 1 }
+  claim if succeeds { result.has_any_body_passed == has_any_body_passed() }
+
+  var printed = Printed { code: Exit.none_kept.code, has_any_body_passed: false }
   for index, script in scripts {
     invariant print.calls.size == index
     invariant report.calls.size == notice_count()
@@ -118,11 +138,13 @@ fn print_scripts(scripts: [Saved], direction: Direction, add: fn([u8]) fails io.
     if outcome.notice is some(notice) {
       place = "line {script.line_number}: \"{script.name()}\""
       exit: Exit = if outcome.problem() is none { :none_kept } else { :some_kept }
-      code = max(code, report(exit, "{place} {notice.wording()}"))
+      printed.code = max(printed.code, report(exit, "{place} {notice.wording()}"))
+    } else if script.form() is not :heading_only {
+      printed.has_any_body_passed = true
     }
   }
 
-  code
+  printed
 }
 
 fn print_preamble(preamble: Preamble, add: fn([u8]) fails io.Error) -> u8 {
@@ -142,8 +164,8 @@ fn print_preamble(preamble: Preamble, add: fn([u8]) fails io.Error) -> u8 {
   report(:some_kept, "{place}: the text before the first script is kept as it is")
 }
 
-// Prints any preamble and then the scripts, and returns the exit code.
-fn print_save(save: Save, direction: Direction, add: fn([u8]) fails io.Error) -> u8 {
+// Prints any preamble and then the scripts.
+fn print_save(save: Save, direction: Direction, add: fn([u8]) fails io.Error) -> Printed {
   claim never uses print except [print_preamble, print_scripts]
   claim never uses Log except [print_preamble, print_scripts]
 
@@ -156,8 +178,10 @@ fn print_save(save: Save, direction: Direction, add: fn([u8]) fails io.Error) ->
 
   // It fails if any output is lost, and for no other reason. A preamble counts as something kept.
   claim fails == (print_preamble failed _ or print_scripts failed _)
-  claim every print_scripts returned code {
-    succeeds and result == if save.preamble is none { code } else { 1 }
+  claim every print_scripts returned scripts {
+    succeeds
+      and result.code == (if save.preamble is none { scripts.code } else { 1 })
+      and result.has_any_body_passed == scripts.has_any_body_passed
   }
 
   code = if save.preamble is some(preamble) {
@@ -166,7 +190,8 @@ fn print_save(save: Save, direction: Direction, add: fn([u8]) fails io.Error) ->
     Exit.none_kept.code
   }
 
-  max(code, print_scripts(save.scripts, direction, add))
+  printed = print_scripts(save.scripts, direction, add)
+  Printed { ..printed, code: max(code, printed.code) }
 }
 
 fn print_to_stdout(save: Save, direction: Direction) -> u8 {
@@ -179,7 +204,7 @@ fn print_to_stdout(save: Save, direction: Direction) -> u8 {
 
   claim (print failed _) == (io.write_stdout failed _)
 
-  print_save(save, direction, output => io.write_stdout(output)) catch e {
+  print_save(save, direction, output => io.write_stdout(output)).code catch e {
     report(:output_lost, "the output is incomplete: {e}")
   }
 }
@@ -190,18 +215,35 @@ fn recover_to_file(save: Save, file: Path) -> u8 {
   // The file is replaced whatever was kept, but not if any of the result was lost.
   claim io.save_or_print.calls.size == 1
   claim fails == (io.save_or_print failed _)
-  claim if succeeds { print_save returned result }
+  claim if succeeds {
+    any print_save returned printed { result == printed.code }
+  }
 
+  // Nor is it if no block came back and some script is already blocks. Nothing else holds it back.
+  claim (fails NeedsFlatten {})
+    == (print_save returned _
+      and output_file.is_replaced returned true
+      and has_blocks(save)
+      and not has_any_body_passed())
+
+  would_replace_with_blocks =
+    output_file.is_replaced(file) and save.scripts.any(script => script.form() is :blocks)
   var code = Exit.none_kept.code
-  io.save_or_print(file, add => code = print_save(save, :to_blocks, add))
+  io.save_or_print(file, add => {
+    printed = print_save(save, :to_blocks, add)
+    if would_replace_with_blocks and not printed.has_any_body_passed { fail NeedsFlatten {} }
+    code = printed.code
+  })
+
   code
 }
 
 // The steps are held back until every script has passed, since a pipe couldn't give them back.
 fn flatten_to_file(save: Save, file: Path, name: Str) -> u8 {
   // The file isn't touched until every script has passed, and then it is.
-  claim before io.save_or_print(_) { print_save returned 0 }
-  claim io.save_or_print.calls.size == if print_save returned 0 { 1 } else { 0 }
+  claim before io.save_or_print(_) { print_save returned Printed { code: 0, .. } }
+  claim io.save_or_print.calls.size
+    == if print_save returned Printed { code: 0, .. } { 1 } else { 0 }
   claim fails == (io.save_or_print failed _)
 
   // No file is ever written that has a kept script in it, or text before the first.
@@ -210,10 +252,12 @@ fn flatten_to_file(save: Save, file: Path, name: Str) -> u8 {
   }
 
   // Otherwise the last report says so.
-  claim after print_save returned 1 { last report(_, "\"{name}\" wasn't written") returned _ }
+  claim after print_save returned Printed { code: 1, .. } {
+    last report(_, "\"{name}\" wasn't written") returned _
+  }
 
   var steps = List<u8>()
-  code = print_save(save, :to_steps, output => steps.extend(output))
+  code = print_save(save, :to_steps, output => steps.extend(output)).code
   if code != Exit.none_kept.code { return report(:some_kept, "\"{name}\" wasn't written") }
 
   io.save_or_print(file, add => add(steps))
@@ -229,7 +273,11 @@ fn print_to_file(save: Save, direction: Direction, file: cli.File) -> u8 {
     :to_blocks => recover_to_file(save, file.path())
     :to_steps => flatten_to_file(save, file.path(), file.text())
   } catch e {
-    report(:output_lost, "\"{file.text()}\" can't be written: {e.reason}")
+    match e {
+      NeedsFlatten(_) =>
+        report(:some_kept, "\"{file.text()}\" wasn't written: blocks need --flatten")
+      io.Error(error) => report(:output_lost, "\"{file.text()}\" can't be written: {error.reason}")
+    }
   }
 }
 
@@ -257,6 +305,8 @@ spec fn has_nothing_to_write() -> Bool {
     and last saves.split returned save
     and save.scripts.size == 0
 }
+
+spec fn needs_flatten() -> Bool { recover_to_file failed NeedsFlatten {} }
 
 spec fn is_apart(written: Path, file: Path) -> Bool {
   any leads_to(first, second) returned false {
@@ -302,7 +352,8 @@ fn main() -> u8 {
   }
 
   claim before io.save_or_print(_) {
-    last cli.read<Options> returned options and (print_save returned 0 or not options.flatten)
+    last cli.read<Options> returned options
+      and (print_save returned Printed { code: 0, .. } or not options.flatten)
   }
 
   // What's read is the file that was named, or else standard input, however long it is.
@@ -337,15 +388,19 @@ fn main() -> u8 {
     or io.save_or_print failed _
 
   // The exit code says how it went.
-  claim io.save_or_print failed _ or every print_save returned code { result == code }
-  claim if print_save failed _ or io.save_or_print failed _ { result == 3 }
+  claim io.save_or_print failed _ or every print_save returned printed { result == printed.code }
+  claim if print_save failed _ or io.save_or_print failed _ {
+    result == if needs_flatten() { 1 } else { 3 }
+  }
+
   claim if is_unreadable() or has_nothing_to_write() or leads_to returned true { result == 2 }
   claim if result == 2 { io.save_or_print never called }
 
   // It also says whether FILE was written.
   claim after cli.read<Options> returned options {
     options.output?.path() is none
-      or (io.save_or_print returned _) == (result == 0 or (result == 1 and not options.flatten))
+      or (io.save_or_print returned _)
+        == (result == 0 or (result == 1 and not options.flatten and not needs_flatten()))
   }
 
   options = cli.read<Options>("unflatten") catch e { return cli.report(e) }

@@ -348,8 +348,10 @@ test "--output gets just what would have been printed, if that's fit to use" wit
       return
     }
 
-    is_held_back = option == "--flatten" and printed.exit_code == 1
-    last_report = if is_held_back { "unflatten: \"./out\" wasn't written\n" } else { "" }
+    needs_flatten = option == "" and input.contains("forever") and not input.contains(cat)
+    is_held_back = needs_flatten or (option == "--flatten" and printed.exit_code == 1)
+    why = if needs_flatten { ": blocks need --flatten" } else { "" }
+    last_report = if is_held_back { "unflatten: \"./out\" wasn't written{why}\n" } else { "" }
     expect run_command("{option} --output ./out", input)
       == CommandResult { exit_code: printed.exit_code, stderr: printed.stderr + last_report }
     expect read_file("out")

@@ -86,3 +86,12 @@ pub spec fn begins_with_number(text: [u8]) -> Bool {
   if text.starts_with("\r\n") { return begins_with_number(text[2..]) }
   text.size > 0 and '0' <= text[0] <= '9'
 }
+
+// Says whether a script has any line after its heading that isn't empty.
+pub spec fn has_body(script: [u8]) -> Bool { script.cut('\n').1 is some(rest) and has_text(rest) }
+
+pub spec fn has_text(text: [u8]) -> Bool {
+  if text.starts_with("\n") { return has_text(text[1..]) }
+  if text.starts_with("\r\n") { return has_text(text[2..]) }
+  not is_empty_line(text)
+}

@@ -3,8 +3,8 @@
 part proofs/saves
 
 import ./save_text {
-  content, contents, spell_out, spelled, heading_indexes, is_empty_line, is_heading, joined,
-  stray_line, tidied, unmarked,
+  begins_as_steps, begins_with_number, has_body, has_text, content, contents, spell_out, spelled,
+  heading_indexes, is_empty_line, is_heading, joined, stray_line, tidied, unmarked,
 }
 import ./steps { Label, Step }
 
@@ -18,6 +18,9 @@ pub data Preamble { line_number: Size, bytes: List<u8> }
 
 // One script's part of a save, byte for byte, from its heading up to the next one.
 pub data Saved { line_number: Size, bytes: List<u8> } where bytes.starts_with(heading)
+
+// What a script is written as, going by its first line after the heading that isn't empty.
+pub type Form = heading_only | steps | blocks
 
 pub data Script { name: Label, steps: List<Step> }
 
@@ -175,6 +178,26 @@ pub fn Saved.name(self) -> Text {
   }
 
   without_line_end(@bytes.cut('\n').0).utf8_lossy().trim_prefix(heading)
+}
+
+// This runs outside the script's own task, so it mustn't need memory for a list of the lines.
+pub fn Saved.form(self) -> Form {
+  claim (result is :steps) == begins_as_steps(@bytes)
+  claim (result is :heading_only) == not has_body(@bytes)
+
+  var rest = @bytes.cut('\n').1 else return :heading_only
+  while (rest.strip_prefix("\n") else rest.strip_prefix("\r\n")) is some(later) {
+    invariant begins_with_number(rest) == begins_as_steps(@bytes)
+    invariant has_text(rest) == has_body(@bytes)
+
+    rest = later
+  }
+
+  match rest {
+    [] | ['\r'] => :heading_only
+    ['0'..='9', ..] => :steps
+    else => :blocks
+  }
 }
 
 // Says whether the bytes are this script as the old module writes it, apart from line endings and

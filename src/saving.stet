@@ -6,7 +6,7 @@ import ./edits
 import ./old_module { OldModule }
 import ./outcomes { Outcome, Problem }
 import ./recovery
-import ./save_text { begins_as_steps, begins_with_number }
+import ./save_text { begins_as_steps }
 import ./saves { Saved }
 
 spec fn is_outline_of(given: Saved, text: [u8]) -> Bool {
@@ -40,21 +40,7 @@ pub fn flatten(given: Saved) -> Outcome {
     flatten_blocks(given) returned result
   }
 
-  if is_steps(given) { copy_steps(given) } else { flatten_blocks(given) }
-}
-
-// This runs outside the script's own task, so it mustn't need memory for a list of the lines.
-fn is_steps(given: Saved) -> Bool {
-  claim result == begins_as_steps(given.bytes)
-
-  var rest = given.bytes.cut('\n').1 else return false
-  while (rest.strip_prefix("\n") else rest.strip_prefix("\r\n")) is some(later) {
-    invariant begins_with_number(rest) == begins_as_steps(given.bytes)
-
-    rest = later
-  }
-
-  rest.first() is some('0'..='9')
+  if given.form() is :steps { copy_steps(given) } else { flatten_blocks(given) }
 }
 
 fn copy_steps(given: Saved) -> Outcome {

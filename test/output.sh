@@ -47,6 +47,24 @@ wait $!
 cmp steps piped
 test -p pipe
 
+# Blocks that were given without --flatten replace nothing, even through a link. A pipe, a device or
+# an open stream still gets them.
+for name in games/game links/near far games/absent; do
+  expect_exit 1 mistaken --output "$name"
+  tail -n 1 err | grep -qxF "unflatten: \"$name\" wasn't written: blocks need --flatten"
+  cmp blocks games/game
+  test "$(ls -A games)" = game
+done
+
+timeout 30 cat pipe > piped &
+expect_exit 1 mistaken --output pipe
+wait $!
+cmp mistaken piped
+expect_exit 1 mistaken --output /dev/fd/3 3> log
+cmp mistaken log
+expect_exit 1 mistaken --output /dev/null
+test "$(grep -c "wasn't written" err)" = 0
+
 # A failure names FILE as it was typed, and not what it leads to.
 ln -s games folder
 expect_exit 3 steps --output folder
