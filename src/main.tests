@@ -516,6 +516,25 @@ test "--output doesn't replace the input" with scenarios {
   })
 }
 
+test "--output doesn't remove an input that a killed run left behind" with scenarios {
+  hidden = ".game.blocks.827b58246f6ada35.saving~"
+  (option, given, converted) = each(("", cat, cat_blocks), ("--flatten", cat_blocks, cat))
+  with_tool(() => {
+    write_file(hidden, given)
+    expect run_command("{option} {hidden} --output game.blocks") == CommandResult {
+      exit_code: 2,
+      stderr: "unflatten: \"game.blocks\" wasn't written: "
+        + "that would remove the save, which an earlier run left behind\n",
+    }
+
+    expect read_file("game.blocks") is none
+    expect run_command("{option} {hidden}") == CommandResult { stdout: converted }
+    expect run_command("{option} {hidden} --output game") == CommandResult {}
+    expect read_file("game") == converted
+    expect read_file(hidden) == given
+  })
+}
+
 test "a kill, a power cut or a failing disk never leaves half a file" with scenarios {
   command = each("game --output out", "--flatten blocks --output out")
   is_new = each(false, true)
