@@ -13,7 +13,7 @@
 5. A script that was built from blocks is never reported as one whose jumps can't be nested.
 6. Every script that has a heading comes out once, in its place, whatever comes before it and
    whatever is wrong with the others.
-7. The input itself is never changed, whether it's a save or blocks.
+7. The input itself is never changed or removed, whether it's a save or blocks.
 8. Reading an inner loop as an `else` never loses a script, changes its steps or nests it deeper.
 9. Every script that's flattened can be recovered again. Every other is printed just as it was given.
 10. Recovering a save that the old loader can load, and flattening the result unedited, gives that
@@ -72,7 +72,10 @@
   FILE couldn't have been written. It holds the new save in memory until then.
 - Recovery gathers its result in a hidden file beside FILE, so it needs no more memory than printing
   does. It stops as soon as that can't be written, and doesn't report the scripts that are left. A run
-  that's killed may leave the hidden file behind, and the next one that writes FILE removes it.
+  that's killed may leave the hidden file behind, and the next one that tries FILE removes it.
+- An input that's one of FILE's hidden files is refused before it's read, whatever it holds. That includes
+  the numbered ones, from runs that overlapped, which are only removed if runs overlap again. Another
+  hard link to one isn't refused, since it stays. One that's piped in can't be recognized.
 - A heading alone gives no block and isn't blocks, and nor does text before the first script count,
   when recovery decides whether blocks need `--flatten`. A line of only spaces does count as blocks.
 - FILE's folder has to exist and be writable, and a FILE that the user may not write isn't replaced. A

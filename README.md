@@ -89,6 +89,12 @@ Write a file first, check that command's exit code, and then name the file.
 The input is never changed, so a FILE that is the input is refused with exit code 2. So is a regular
 FILE that standard error leads to, without a message.
 
+A run that's killed may leave a hidden file beside FILE, such as `.game.blocks.827b58246f6ada35.saving~`,
+which the next run with that FILE removes. If it's that run's input, the run is refused with exit code 2.
+You can still print it, or write it to another FILE.
+
+    unflatten: "game.blocks" wasn't written: that would remove the save, which an earlier run left behind
+
 ## Saving an edit
 `unflatten --flatten [SAVE]` reads what the command prints, edited or not, and prints a save. Here is
 a whole round, in which the cat chases forever instead of three times. Any editor will do for `sed`.

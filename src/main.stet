@@ -314,6 +314,16 @@ spec fn is_apart(written: Path, file: Path) -> Bool {
   }
 }
 
+spec fn spares(written: Path, input: Path) -> Bool {
+  any output_file.would_remove(first, second) returned false {
+    identical(first, written) and identical(second, input)
+  }
+}
+
+spec fn is_output_refused() -> Bool {
+  leads_to returned true or output_file.would_remove returned true
+}
+
 fn main() -> u8 {
   // Nothing is printed or written but the save's parts, reports and the command's usage.
   claim never uses files except [files.read, io.save_or_print]
@@ -334,13 +344,15 @@ fn main() -> u8 {
       }
   }
 
-  // The only file that's written is FILE, once it's been compared with the save and standard error.
+  // The only file that's written is FILE, once it's been compared with the save and standard error,
+  // and its hidden files with the save.
   claim before io.save_or_print(written) {
     last cli.read<Options> returned options
       and written is some(file)
       and identical(options.output?.path(), written)
       and is_apart(file, options.save?.path() else standard_input)
       and is_apart(standard_error, file)
+      and spares(file, options.save?.path() else standard_input)
   }
 
   // It's never written from an input that has no scripts, which would wipe it.
@@ -384,7 +396,7 @@ fn main() -> u8 {
     or cli.read failed _
     or is_unreadable()
     or has_nothing_to_write()
-    or leads_to returned true
+    or is_output_refused()
     or io.save_or_print failed _
 
   // The exit code says how it went.
@@ -393,7 +405,7 @@ fn main() -> u8 {
     result == if needs_flatten() { 1 } else { 3 }
   }
 
-  claim if is_unreadable() or has_nothing_to_write() or leads_to returned true { result == 2 }
+  claim if is_unreadable() or has_nothing_to_write() or is_output_refused() { result == 2 }
   claim if result == 2 { io.save_or_print never called }
 
   // It also says whether FILE was written.
@@ -416,6 +428,11 @@ fn main() -> u8 {
 
   if leads_to(standard_output, input) or (output is some(file) and leads_to(file.path(), input)) {
     return report(:refused, "the output would go into the save itself")
+  }
+
+  if output is some(file) and output_file.would_remove(file.path(), input) {
+    why = "that would remove the save, which an earlier run left behind"
+    return report(:refused, "\"{file.text()}\" wasn't written: {why}")
   }
 
   bytes = io.reader_or_stdin(path).read_all() catch e { return report(:refused, "{e}") }
