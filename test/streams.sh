@@ -27,3 +27,43 @@ expect_exit 0 'steps --output /dev/stderr 2> log'
 expect_log blocks
 expect_exit 2 'steps --output log 2>> log'
 expect_log blocks
+
+printf 'script Cat\n1 stop\nscript Dog\n1 fly\n' > damaged
+echo hi > greeting
+ln -s /dev/stdout to_stdout
+ln -s /dev/stderr to_stderr
+ln -s to_stdout far
+
+# Takes a stream's name, and redirections that add it and standard error to log. However it's
+# named, log keeps what it had, and gets the lines and the exit code that a pipe does.
+expect_like_pipe() {
+  for input in steps damaged blocks '--flatten blocks' '--flatten damaged' /dev/null absent; do
+    { "$PROGRAM" $input --output "$1" 2>&1 3>&1 && echo 0 > code || echo $? > code; } | cat > piped
+    cp greeting log
+    ln -f log same_log
+    expect_exit "$(cat code)" "$input --output $1 $2"
+    head -n 1 log | cmp greeting -
+    cmp log same_log
+
+    # A stream is written in batches, so the reports may come sooner.
+    { cat greeting; python3 "$(dirname "$0")/stalls.py" < piped; } | sort > expected
+    python3 "$(dirname "$0")/stalls.py" < log | sort | diff expected - >&2
+  done
+}
+
+for stream in /dev/stdout /dev/fd/1 /proc/self/fd/1 to_stdout far; do
+  expect_like_pipe "$stream" '>> log 2>&1'
+done
+for stream in /dev/stderr /dev/fd/2 to_stderr; do
+  expect_like_pipe "$stream" '2>> log'
+done
+expect_like_pipe /dev/fd/3 '3>> log 2>&3'
+
+# A stream that leads to the input is still refused.
+cp steps game
+for output in '/dev/stdout >> game' '/dev/stdout >> game 2>&1' '/dev/stderr 2>> game' \
+    '/dev/fd/3 3>> game' '/dev/fd/3 3<> game' 'far >> game'; do
+  expect_exit 2 "game 2> err --output $output"
+  expect_exit 2 "< game 2> err --output $output"
+  cmp steps game
+done
