@@ -82,4 +82,6 @@
   link that leads nowhere gets its file created. Other hard links to FILE keep the old contents.
 - A FILE that's a pipe, a device or an open stream such as /dev/stdout is written to, and not replaced.
   Recovery may leave part of a result there, as it may on standard output. A link to a device can't
-  be written.
+  be written. If the reports go to the same place, one may come before its script.
+- A link straight to an open stream counts as that stream. A longer chain of links can't be told from one
+  to the stream's own file, so if that file is regular, the chain is refused wherever that file would be.

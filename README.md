@@ -86,8 +86,9 @@ Input that was cut short later on can't be told from an edit, so it's taken as g
 So **don't pipe into `--output`**: if the command before it fails partway, FILE gets part of a game.
 Write a file first, check that command's exit code, and then name the file.
 
-The input is never changed, so a FILE that is the input is refused with exit code 2. So is a regular
-FILE that standard error leads to, without a message.
+The input is never changed, so a FILE that is the input, or an open stream that leads to it, is refused
+with exit code 2. So is a regular FILE that standard error leads to, without a message. An open stream
+isn't replaced, so `--output /dev/stdout > log 2>&1` puts both the result and the reports in log.
 
 A run that's killed may leave a hidden file beside FILE, such as `.game.blocks.827b58246f6ada35.saving~`,
 which the next run with that FILE removes. If it's that run's input, the run is refused with exit code 2.

@@ -314,6 +314,10 @@ spec fn is_apart(written: Path, file: Path) -> Bool {
   }
 }
 
+spec fn is_never_replaced(file: Path) -> Bool {
+  any output_file.is_replaced(asked) returned false { identical(asked, file) }
+}
+
 spec fn spares(written: Path, input: Path) -> Bool {
   any output_file.would_remove(first, second) returned false {
     identical(first, written) and identical(second, input)
@@ -344,14 +348,14 @@ fn main() -> u8 {
       }
   }
 
-  // The only file that's written is FILE, once it's been compared with the save and standard error,
-  // and its hidden files with the save.
+  // The only file that's written is FILE, once it and its hidden files have been compared with the
+  // save. If it would be replaced, it's been compared with standard error too.
   claim before io.save_or_print(written) {
     last cli.read<Options> returned options
       and written is some(file)
       and identical(options.output?.path(), written)
       and is_apart(file, options.save?.path() else standard_input)
-      and is_apart(standard_error, file)
+      and (is_apart(standard_error, file) or is_never_replaced(file))
       and spares(file, options.save?.path() else standard_input)
   }
 
@@ -420,9 +424,12 @@ fn main() -> u8 {
   input = path else standard_input
   output = options.output?.file()
 
-  // These are refused in silence, since a message would change the file.
+  // These are refused in silence, since a message would change the file. An open stream isn't
+  // replaced, so it can share its file with the reports.
   if leads_to(standard_error, input)
-      or (output is some(file) and leads_to(standard_error, file.path())) {
+      or (output is some(file)
+        and output_file.is_replaced(file.path())
+        and leads_to(standard_error, file.path())) {
     return Exit.refused.code
   }
 

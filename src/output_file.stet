@@ -7,27 +7,36 @@ import system
 // A hidden name has room for at least this much of FILE's own.
 const never_cut_bytes = 200
 
-// Returns the regular or absent file that would be replaced, which is where any link leads. It's
-// none for a pipe, a device or an open stream, even one whose own file is regular.
-fn replaced_by(file: Path) -> Path? {
-  // A link that a save wouldn't follow, such as one to a stream, is still a link after this.
-  target = file_details.resolve_link(file) catch _ { file }
-
+// Says whether FILE is regular or absent, and so is replaced. A pipe, a device or an open stream is
+// only written to.
+pub fn is_replaced(file: Path) -> Bool {
   // If the system won't say, the file gets the care that a regular one does.
-  kind = io.stat_no_follow(target)?.kind catch _ { none }
-  if kind is none | some(:file) { target } else { none }
+  kind = io.stat(file)?.kind catch _ { none }
+  kind is none | some(:file) and not is_open_stream(file)
 }
 
-pub fn is_replaced(file: Path) -> Bool { replaced_by(file) is not none }
+// Says whether FILE is a descriptor, as /dev/fd/3 is, or a link straight to one or to /dev/stdout
+// or /dev/stderr. The limits don't let a longer chain of links be read.
+fn is_open_stream(file: Path) -> Bool {
+  is_link = (io.stat_no_follow(file)?.kind == :link) catch _ { false }
+  if not is_link { return false }
+
+  // A descriptor is the one kind of link that the runtime won't read.
+  target = file_details.link_target(file).utf8_lossy() catch e { return e.reason is :denied }
+  target is "/dev/stdout" | "/dev/stderr" or target.cut_last('/').0 is "/dev/fd" | "/proc/self/fd"
+}
 
 // Says whether the input is one of the hidden files that FILE is gathered in. Writing FILE takes
 // such a file for a killed run's leftover, and removes it.
 pub fn would_remove(file: Path, input: Path) -> Bool {
-  target = replaced_by(file) else return false
   real_input = io.real_path(input) catch _ { input.display() }
   name = system.raw_name_bytes(real_input.cut_last('/').1 else real_input)
+  if not file_trees.is_unfinished(name) or not is_replaced(file) { return false }
+
+  // A link that can't be resolved isn't replaced.
+  target = file_details.resolve_link(file) catch _ { return false }
   own_name = target.name() else return false
-  if not may_be_hidden_name(name, own_name.bytes) { return false }
+  if not is_named_after(name, own_name.bytes) { return false }
 
   // This handle only lets FILE's own hidden names be looked up, so the library has the last word.
   // If the folder can't be opened, FILE can't be written either.
@@ -39,8 +48,7 @@ pub fn would_remove(file: Path, input: Path) -> Bool {
 
 // The runtime logs each lookup of any other name, so this sifts those out first. A hidden name is
 // like .game.blocks.827b58246f6ada35.saving~, with FILE's name cut short if it's very long.
-fn may_be_hidden_name(name: [u8], file_name: [u8]) -> Bool {
+fn is_named_after(name: [u8], file_name: [u8]) -> Bool {
   shown = name.strip_prefix(".")?.cut_last('.').0.cut_last('.').0 else return false
-  is_cut_short = shown.size > never_cut_bytes and file_name.starts_with(shown)
-  file_trees.is_unfinished(name) and (shown == file_name or is_cut_short)
+  shown == file_name or (shown.size > never_cut_bytes and file_name.starts_with(shown))
 }

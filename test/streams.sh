@@ -51,13 +51,22 @@ expect_like_pipe() {
   done
 }
 
-for stream in /dev/stdout /dev/fd/1 /proc/self/fd/1 to_stdout far; do
+for stream in /dev/stdout /dev/fd/1 /proc/self/fd/1 to_stdout; do
   expect_like_pipe "$stream" '>> log 2>&1'
 done
 for stream in /dev/stderr /dev/fd/2 to_stderr; do
   expect_like_pipe "$stream" '2>> log'
 done
 expect_like_pipe /dev/fd/3 '3>> log 2>&3'
+
+# A link to log itself is no stream, and a chain of links to a stream can't be told from one.
+ln -s log to_log
+ln -s to_log far_log
+for link in to_log far_log far; do
+  cp greeting log
+  expect_exit 2 "damaged --output $link >> log 2>&1"
+  expect_log greeting
+done
 
 # A stream that leads to the input is still refused.
 cp steps game
