@@ -28,8 +28,12 @@ expect_log blocks
 expect_exit 2 'steps --output log 2>> log'
 expect_log blocks
 
+# Another descriptor is added to as well.
+echo hi | tee greeting > log
+expect_exit 0 'steps --output /dev/fd/3 3>> log'
+expect_log greeting blocks
+
 printf 'script Cat\n1 stop\nscript Dog\n1 fly\n' > damaged
-echo hi > greeting
 ln -s /dev/stdout to_stdout
 ln -s /dev/stderr to_stderr
 ln -s to_stdout far
