@@ -63,6 +63,46 @@ for stream in /dev/stderr /dev/fd/2 to_stderr; do
 done
 expect_like_pipe /dev/fd/3 '3>> log 2>&3'
 
+# Whatever its number and its name, a descriptor that's open to write gets what would have been
+# printed, after all that its file had. Here that has no line ending, and the result is 100 KB.
+{ cat damaged; yes "$(cat steps)" | head -n 12000; } > long
+printf 'so far' > unended
+: > empty
+ln -s /dev/fd descriptors
+for number in 3 9; do
+  ln -sf "/dev/fd/$number" to_descriptor
+  for stream in "/dev/fd/$number" "/proc/self/fd/$number" "descriptors/$number" to_descriptor; do
+    for input in long '--flatten blocks'; do
+      "$PROGRAM" $input > printed 2> err && printed_code=0 || printed_code=$?
+      for had in empty unended; do
+        for opening in '>>' '<>'; do
+          cp "$had" log
+          expect_exit "$printed_code" "$input --output $stream $number$opening log 2> err"
+          cat "$had" printed | cmp - log
+        done
+      done
+    done
+  done
+done
+
+# Two runs that add to one log at the same time lose nothing.
+cp greeting log
+expect_exit 1 'long --output /dev/fd/3 3>> log 2> err' &
+expect_exit 1 'long --output /dev/fd/3 3>> log 2> err'
+wait $!
+"$PROGRAM" long > printed 2> err || test $? = 1
+cat greeting printed printed | sort > expected
+sort log | cmp expected -
+
+# Nothing is added through a descriptor that's only open to read, or that the caller didn't open, or
+# through a link that only passes by a descriptor.
+cp greeting log
+ln -s /dev/fd/3/log through_folder
+for output in '/dev/fd/3 3< log' '/dev/stdin < log' 'through_folder 3< .' /dev/fd/4 /dev/fd/5 /dev/fd/6; do
+  expect_exit 3 "steps 2> err --output $output"
+  expect_log greeting
+done
+
 # A link to log itself is no stream, and a chain of links to a stream can't be told from one.
 ln -s log to_log
 ln -s to_log far_log
