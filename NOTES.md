@@ -83,5 +83,9 @@
 - A FILE that's a pipe, a device or an open stream such as /dev/stdout is written to, and not replaced.
   Recovery may leave part of a result there, as it may on standard output. A link to a device can't
   be written. If the reports go to the same place, one may come before its script.
+- With a descriptor such as /dev/fd/3, the result goes at the end of its file, and the descriptor's own
+  position doesn't move. So open it with `3>>` to write more afterwards. If the file isn't empty, it's
+  refused with exit code 3 if it's only open to read, or is standard input's too.
 - A link straight to an open stream counts as that stream. A longer chain of links can't be told from one
   to the stream's own file, so if that file is regular, the chain is refused wherever that file would be.
+  A chain to another descriptor is only written if the file is empty.

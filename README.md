@@ -89,6 +89,7 @@ Write a file first, check that command's exit code, and then name the file.
 The input is never changed, so a FILE that is the input, or an open stream that leads to it, is refused
 with exit code 2. So is a regular FILE that standard error leads to, without a message. An open stream
 isn't replaced, so `--output /dev/stdout > log 2>&1` puts both the result and the reports in log.
+`--output /dev/fd/3 3>> log` adds the result to whatever log holds.
 
 A run that's killed may leave a hidden file beside FILE, such as `.game.blocks.827b58246f6ada35.saving~`,
 which the next run with that FILE removes. If it's that run's input, the run is refused with exit code 2.

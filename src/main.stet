@@ -5,6 +5,7 @@
 must only panic explicitly
 
 import cli
+import file_details
 import io
 import system
 import ./blocks
@@ -12,7 +13,7 @@ import ./edits
 import ./nesting
 import ./old_module { OldModule }
 import ./outcomes { Outcome }
-import ./output_file
+import ./output_file { standard_error, standard_input, standard_output }
 import ./recovery
 import ./save_text { begins_as_steps, has_body }
 import ./saves { Preamble, Save, Saved }
@@ -26,10 +27,6 @@ claim before edits.read(_) inside recovery.in_own_task { true }
 claim before nesting.nest(_) inside recovery.in_own_task { true }
 claim before blocks.outline(_, _) inside recovery.in_own_task { true }
 claim before OldModule.flatten(_) inside recovery.in_own_task { true }
-
-const standard_input: Path = "/dev/stdin"
-const standard_output: Path = "/dev/stdout"
-const standard_error: Path = "/dev/stderr"
 
 // Turns the steps and jumps in an early save back into blocks.
 data Options {
@@ -213,8 +210,8 @@ fn print_to_stdout(save: Save, direction: Direction) -> u8 {
 // only replaced once they've all been added.
 fn recover_to_file(save: Save, file: Path) -> u8 {
   // The file is replaced whatever was kept, but not if any of the result was lost.
-  claim io.save_or_print.calls.size == 1
-  claim fails == (io.save_or_print failed _)
+  claim output_file.write.calls.size == 1
+  claim fails == (output_file.write failed _)
   claim if succeeds {
     any print_save returned printed { result == printed.code }
   }
@@ -229,7 +226,7 @@ fn recover_to_file(save: Save, file: Path) -> u8 {
   would_replace_with_blocks =
     output_file.is_replaced(file) and save.scripts.any(script => script.form() is :blocks)
   var code = Exit.none_kept.code
-  io.save_or_print(file, add => {
+  output_file.write(file, add => {
     printed = print_save(save, :to_blocks, add)
     if would_replace_with_blocks and not printed.has_any_body_passed { fail NeedsFlatten {} }
     code = printed.code
@@ -241,13 +238,13 @@ fn recover_to_file(save: Save, file: Path) -> u8 {
 // The steps are held back until every script has passed, since a pipe couldn't give them back.
 fn flatten_to_file(save: Save, file: Path, name: Str) -> u8 {
   // The file isn't touched until every script has passed, and then it is.
-  claim before io.save_or_print(_) { print_save returned Printed { code: 0, .. } }
-  claim io.save_or_print.calls.size
+  claim before output_file.write(_) { print_save returned Printed { code: 0, .. } }
+  claim output_file.write.calls.size
     == if print_save returned Printed { code: 0, .. } { 1 } else { 0 }
-  claim fails == (io.save_or_print failed _)
+  claim fails == (output_file.write failed _)
 
   // No file is ever written that has a kept script in it, or text before the first.
-  claim before io.save_or_print(_) {
+  claim before output_file.write(_) {
     save.preamble is none and convert.calls.size == save.scripts.size and not is_any_kept()
   }
 
@@ -260,7 +257,7 @@ fn flatten_to_file(save: Save, file: Path, name: Str) -> u8 {
   code = print_save(save, :to_steps, output => steps.extend(output)).code
   if code != Exit.none_kept.code { return report(:some_kept, "\"{name}\" wasn't written") }
 
-  io.save_or_print(file, add => add(steps))
+  output_file.write(file, add => add(steps))
   code
 }
 
@@ -330,10 +327,10 @@ spec fn is_output_refused() -> Bool {
 
 fn main() -> u8 {
   // Nothing is printed or written but the save's parts, reports and the command's usage.
-  claim never uses files except [files.read, io.save_or_print]
-  claim never uses Stdout except [io.write_stdout, io.save_or_print, cli.read, cli.report]
+  claim never uses files except [files.read, output_file.write]
+  claim never uses Stdout except [io.write_stdout, output_file.write, cli.read, cli.report]
   claim never uses io.write_stdout except [print_to_stdout]
-  claim never uses io.save_or_print except [recover_to_file, flatten_to_file]
+  claim never uses output_file.write except [recover_to_file, flatten_to_file]
   claim never uses Log except [report, cli.report]
 
   // It's the command's own outputs that are compared with the save, and standard error with FILE.
@@ -350,24 +347,30 @@ fn main() -> u8 {
 
   // The only file that's written is FILE, once it and its hidden files have been compared with the
   // save. If it would be replaced, it's been compared with standard error too.
-  claim before io.save_or_print(written) {
+  claim before output_file.write(file) {
     last cli.read<Options> returned options
-      and written is some(file)
-      and identical(options.output?.path(), written)
+      and identical(options.output?.path(), file)
       and is_apart(file, options.save?.path() else standard_input)
       and (is_apart(standard_error, file) or is_never_replaced(file))
       and spares(file, options.save?.path() else standard_input)
   }
 
+  // It's only added to if it's an open stream, since that could leave a regular FILE half written.
+  claim before file_details.append(file, _, _) {
+    last cli.read<Options> returned options
+      and identical(options.output?.path(), file)
+      and any output_file.is_open_stream(asked) returned true { identical(asked, file) }
+  }
+
   // It's never written from an input that has no scripts, which would wipe it.
-  claim before io.save_or_print(_) { last saves.split returned save and save.scripts.size > 0 }
+  claim before output_file.write(_) { last saves.split returned save and save.scripts.size > 0 }
 
   // With a FILE, nothing is printed. With --flatten, it's only written if nothing was kept.
   claim before io.write_stdout(_) {
     last cli.read<Options> returned options and options.output?.path() is none
   }
 
-  claim before io.save_or_print(_) {
+  claim before output_file.write(_) {
     last cli.read<Options> returned options
       and (print_save returned Printed { code: 0, .. } or not options.flatten)
   }
@@ -401,21 +404,21 @@ fn main() -> u8 {
     or is_unreadable()
     or has_nothing_to_write()
     or is_output_refused()
-    or io.save_or_print failed _
+    or output_file.write failed _
 
   // The exit code says how it went.
-  claim io.save_or_print failed _ or every print_save returned printed { result == printed.code }
-  claim if print_save failed _ or io.save_or_print failed _ {
+  claim output_file.write failed _ or every print_save returned printed { result == printed.code }
+  claim if print_save failed _ or output_file.write failed _ {
     result == if needs_flatten() { 1 } else { 3 }
   }
 
   claim if is_unreadable() or has_nothing_to_write() or is_output_refused() { result == 2 }
-  claim if result == 2 { io.save_or_print never called }
+  claim if result == 2 { output_file.write never called }
 
   // It also says whether FILE was written.
   claim after cli.read<Options> returned options {
     options.output?.path() is none
-      or (io.save_or_print returned _)
+      or (output_file.write returned _)
         == (result == 0 or (result == 1 and not options.flatten and not needs_flatten()))
   }
 

@@ -1,4 +1,4 @@
-// Finds out what writing the FILE that --output names would do.
+// Writes the FILE that --output names, and finds out beforehand what that would do.
 import file_details
 import file_trees
 import io
@@ -6,6 +6,51 @@ import system
 
 // A hidden name has room for at least this much of FILE's own.
 const never_cut_bytes = 200
+
+// Appending opens the file each time, so short scripts are gathered up to this size first.
+const max_batch_bytes = 65_536
+
+pub const standard_input: Path = "/dev/stdin"
+pub const standard_output: Path = "/dev/stdout"
+pub const standard_error: Path = "/dev/stderr"
+
+// Writes what `fill` adds. A FILE that's replaced is left as it was if `fill` fails.
+pub fn write<E>(file: Path, fill: fn(fn([u8]) fails io.Error) fails E | io.Error) {
+  claim never uses files except [files.read, io.save_or_print, file_details.append]
+  claim before io.save_or_print(written) { identical(written, file) }
+
+  if not needs_appending(file) { return io.save_or_print(file, fill) }
+
+  var batch = List<u8>()
+  fill(part => if batch.size + part.size <= max_batch_bytes {
+    batch.extend(part)
+  } else {
+    append(file, batch)
+    append(file, part)
+    batch.clear()
+  })
+
+  append(file, batch)
+}
+
+fn append(file: Path, bytes: [u8]) { file_details.append(file, bytes, 0o666) }
+
+// Says whether FILE is a stream that's open to write to a regular file, which `io.save_or_print`
+// refuses unless that's empty, or is a standard stream's too.
+fn needs_appending(file: Path) -> Bool {
+  {
+    // A descriptor's link has the permissions that it was opened with.
+    is_open_stream(file)
+      and io.stat(file)?.kind == :file
+      and file_details.metadata(file, follow: false) is some(link)
+      and (link.mode & 0o200) != 0
+      and not io.is_same_file(file, standard_input)
+      and not io.is_same_file(file, standard_output)
+      and not io.is_same_file(file, standard_error)
+  } catch _ {
+    false
+  }
+}
 
 // Says whether FILE is regular or absent, and so is replaced. A pipe, a device or an open stream is
 // only written to.

@@ -65,7 +65,7 @@ expect_like_pipe /dev/fd/3 '3>> log 2>&3'
 
 # Whatever its number and its name, a descriptor that's open to write gets what would have been
 # printed, after all that its file had. Here that has no line ending, and the result is 100 KB.
-{ cat damaged; yes "$(cat steps)" | head -n 12000; } > long
+{ cat damaged; yes "$(printf 'script Cat\n1 do %01000d' 0)" | head -n 200; } > long
 printf 'so far' > unended
 : > empty
 ln -s /dev/fd descriptors
