@@ -129,6 +129,7 @@ fn print_scripts(scripts: [Saved], direction: Direction, add: fn([u8]) fails io.
   for index, script in scripts {
     invariant print.calls.size == index
     invariant report.calls.size == notice_count()
+    invariant printed.has_any_body_passed == has_any_body_passed()
 
     outcome = convert(script, direction)
     print(outcome.output, add)
@@ -222,6 +223,9 @@ fn recover_to_file(save: Save, file: Path) -> u8 {
       and output_file.is_replaced returned true
       and has_blocks(save)
       and not has_any_body_passed())
+
+  claim output_file.is_replaced.calls.size == 1
+  claim before output_file.is_replaced(asked) { identical(asked, file) }
 
   would_replace_with_blocks =
     output_file.is_replaced(file) and save.scripts.any(script => script.form() is :blocks)

@@ -19,6 +19,9 @@ pub fn write<E>(file: Path, fill: fn(fn([u8]) fails io.Error) fails E | io.Error
   claim never uses files except [files.read, io.save_or_print, file_details.append]
   claim before io.save_or_print(written) { identical(written, file) }
 
+  // Unless it's appended to, it's written just when the library says so.
+  claim needs_appending returned true or succeeds == (io.save_or_print returned _)
+
   if not needs_appending(file) { return io.save_or_print(file, fill) }
 
   var batch = List<u8>()
