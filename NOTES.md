@@ -75,7 +75,8 @@
   that's killed may leave the hidden file behind, and the next one that tries FILE removes it.
 - An input that's one of FILE's hidden files is refused before it's read, whatever it holds. That includes
   the numbered ones, from runs that overlapped, which are only removed if runs overlap again. Another
-  hard link to one isn't refused, since it stays. One that's piped in can't be recognized.
+  hard link to one isn't refused, since it stays. One that's piped in can't be recognized. One that's
+  only named much like them isn't refused either, though the runtime logs a line about it.
 - A heading alone gives no block and isn't blocks, and nor does text before the first script count,
   when recovery decides whether blocks need `--flatten`. A line of only spaces does count as blocks.
 - FILE's folder has to exist and be writable, and a FILE that the user may not write isn't replaced. A
@@ -85,7 +86,8 @@
   be written. If the reports go to the same place, one may come before its script.
 - With a descriptor such as /dev/fd/3, the result goes at the end of its file, and the descriptor's own
   position doesn't move. So open it with `3>>` to write more afterwards. If the file isn't empty, it's
-  refused with exit code 3 if it's only open to read, or is standard input's too.
+  refused with exit code 3 if it's standard input's too, or if it's only open to read and isn't named
+  through a link.
 - A link straight to an open stream counts as that stream. A longer chain of links can't be told from one
   to the stream's own file, so if that file is regular, the chain is refused wherever that file would be.
   A chain to another descriptor is only written if the file is empty.

@@ -200,6 +200,7 @@ there was a choice. Its limit of 1,000 deep is on the blocks that this rule give
 The old module is legacy/flat_saves.py, which runs in a sandbox with no access to your files or the
 network. src/nesting.stet finds the blocks, and src/recovery.stet has them checked. For `--flatten`,
 src/edits.stet reads the blocks, and src/saving.stet has them flattened and recovered again.
+src/output_file.stet finds out what kind of file FILE is, and writes it.
 
 ## How sure it is
 The claims rest on two descriptions of the old module, which share only types with the command:
@@ -229,15 +230,22 @@ src/block_text.stet, has how edited blocks are written. The longer proofs are in
   first script, which comes first. Only these and `--help` go to standard output. That FILE gets the
   same bytes is only tested.
 - *Writing.* The command writes no file but FILE, which takes the place of standard output. The write
-  succeeds just when the exit code is 0, or 1 in recovery, and isn't tried on 2. `--flatten` doesn't try
-  it until every script has passed. If anything was kept, it reports that FILE wasn't written. FILE is
-  always checked against the input and standard error first, but finding a match is only tested.
+  succeeds just when the exit code is 0, or 1 in recovery unless blocks need `--flatten`. It isn't tried
+  on 2, or for an input that has no scripts. `--flatten` doesn't try it until every script has passed.
+  If anything was kept, it reports that FILE wasn't written. Adding to the file behind a descriptor,
+  such as /dev/fd/3, is only tested.
+- *Holding back.* Recovery gives up a write that was going well just when FILE would be replaced, some
+  script begins as blocks, and no script with more than a heading was recovered.
+- *Checking FILE.* FILE and its hidden files are always checked against the input first. So is FILE
+  against standard error, if it would be replaced, and only an open stream is ever added to. Finding a
+  match, and telling an open stream from a FILE that would be replaced, are only tested.
 - *Reporting.* Each kept script that's printed gets one report, with its line, its name (if that's
   UTF-8) and its reason. The reason is what really went wrong with that script. Text before the first
   script gets one report too, with its first line's number.
-- *The exit code* is 2 if the input isn't a readable save, or the command finds that an output leads to
-  the input, or standard error to FILE. It's 3 if output was lost or FILE couldn't be written.
-  Otherwise, with the right arguments, it's 1 if any script or text was kept, and 0 if none was.
+- *The exit code* is 2 if the input isn't a readable save, or has no scripts to write to FILE, or the
+  command finds that an output leads to the input or would remove it, or that standard error leads to a
+  FILE that would be replaced. It's 3 if output was lost or FILE couldn't be written. Otherwise, with
+  the right arguments, it's 1 if any script or text was kept, and 0 if none was.
 - The work on each script can be stopped by itself, as it is when memory runs out or Python dies.
 - No index, sum or contract in the command's own code can fail.
 
@@ -277,6 +285,8 @@ be skipped. It shows that the steps will open again, but wouldn't notice a lost 
 - FILE is never half written. A kill, a power cut and a failing disk are simulated at each file
   operation, and so is a second run at the same time. Links, permissions and pipes are tried for real.
 - A stream or a FILE that leads to the save is noticed before anything is written, and so is standard
-  error that leads to FILE.
+  error that leads to a regular FILE. So is an input that writing FILE would remove, which is tried with
+  what real killed runs leave.
+- A file behind an open stream keeps what it had, and gets the whole result, or else the exit code is 3.
 - The wording of each reason, which damage and which line or step it points to, the other messages,
   and the exit code for wrong arguments.

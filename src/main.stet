@@ -401,8 +401,8 @@ fn main() -> u8 {
     last cli.read<Options> returned options and (chosen is :to_steps) == options.flatten
   }
 
-  // Only a bad command line, a failed read, a refused save, an output that leads where it mustn't
-  // or a FILE that can't be written keeps that from happening.
+  // Only a bad command line, a failed read, a refused save, an output that would harm a file or a
+  // FILE that can't be written keeps that from happening.
   claim print_save called
     or cli.read failed _
     or is_unreadable()
