@@ -54,7 +54,8 @@ fit in memory, and with 101 if `--help` can't be written.
 would have been printed goes to FILE, with the same reports and exit code. FILE is created, or replaced
 without asking, in one go after the last script, so a regular file is never left half written. It keeps
 its permissions, and if it's a symbolic link, the file that it leads to is replaced. `--output -` is the
-same as leaving the option out.
+same as leaving the option out. A user other than root who replaces someone else's FILE becomes its
+owner, which can lock a child out of her game.
 
 | Exit code | Recovery | `--flatten` |
 |-|-|-|

@@ -1,5 +1,5 @@
 #!/usr/bin/env python3
-"""Checks rules 9 to 11 and 14 in NOTES.md on the built program, $PROGRAM, with the old module as the judge."""
+"""Checks rules 8 to 10 in NOTES.md on the built program, $PROGRAM, with the old module as the judge."""
 
 import os
 import random
