@@ -2,21 +2,24 @@
 import server/scenarios { CommandResult, read_file, run_command, write_file }
 import ../main { cat, cat_blocks, game_blocks, game_save, kept_as_blocks, mark, mouse, with_tool }
 
-// Between them, these give every exit code but 3, and every kind of notice, in both directions.
-fn any_part() -> Text {
-  each(
-    "",
-    "feed the cat\n",
-    cat,
-    cat_blocks,
-    mouse,
-    "script Dog\n1 fly\n",
-    "script Dog\nforever\nforever\nend\nend\n",
-  )
+// Pieces of an input. Alone or in pairs, they give every exit code but 3, and every kind of notice,
+// in both directions.
+table Part        | text: Str                                  | gives_block: Bool | is_blocks: Bool {
+  stray_text      | "feed the cat\n"                           | false             | false
+  steps           | cat                                        | true              | false
+  tangled_steps   | mouse                                      | false             | false
+  damaged_steps   | "script Dog\n1 fly\n"                      | false             | false
+  blocks          | cat_blocks                                 | false             | true
+  changing_blocks | "script Dog\nforever\nforever\nend\nend\n" | false             | true
 }
 
-// A script's lines after its heading, with what the ticket's rule makes of them.
-table Body       | text: Str                       | gives_block: Bool | begins_as_blocks: Bool {
+fn one_or_two_parts() -> List<Part> {
+  if each(true, false) { [each(Part.all)] } else { [each(Part.all), each(Part.all)] }
+}
+
+// A script's lines after its heading. Recovery holds FILE back if some script begins as blocks, and
+// none gives a block.
+table Lines      | text: Str                       | gives_block: Bool | begins_as_blocks: Bool {
   nothing        | ""                              | false             | false
   empty_lines    | "\n\r\n"                        | false             | false
   steps          | "1 stop\n"                      | true              | false
@@ -63,23 +66,15 @@ test "--output replaces a save in a whole round, but only with one that loads" w
 }
 
 test "--output gets just what would have been printed, if that's fit to use" with scenarios {
-  (option, input) = (each("", "--flatten"), any_part() + any_part())
+  option = each("", "--flatten")
+  parts = one_or_two_parts()
+  input = parts.map(part => part.text).join("")
   had: Text? = each(none, "an older and far longer file\n".repeat(9))
+  needs_flatten =
+    option == "" and parts.any(part => part.is_blocks) and not parts.any(part => part.gives_block)
   with_tool(() => {
     if had is some(text) { write_file("out", text) }
     printed = run_command(option, input)
-    if input.is_empty() {
-      expect printed == CommandResult {}
-      expect run_command("{option} --output ./out", input) == CommandResult {
-        exit_code: 2,
-        stderr: "unflatten: \"./out\" wasn't written: there are no scripts\n",
-      }
-
-      expect read_file("out") == had
-      return
-    }
-
-    needs_flatten = option == "" and input.contains("forever") and not input.contains(cat)
     is_held_back = needs_flatten or (option == "--flatten" and printed.exit_code == 1)
     why = if needs_flatten { ": blocks need --flatten" } else { "" }
     last_report = if is_held_back { "unflatten: \"./out\" wasn't written{why}\n" } else { "" }
@@ -91,7 +86,7 @@ test "--output gets just what would have been printed, if that's fit to use" wit
 }
 
 test "--output - is the same as no option" with scenarios {
-  (option, input) = (each("", "--flatten"), any_part())
+  (option, input) = (each("", "--flatten"), each(Part.all).text)
   with_tool(() => {
     expect run_command("{option} --output -", input) == run_command(option, input)
     expect read_file("-") is none
@@ -112,11 +107,13 @@ test "--output writes nothing if the command is refused" with scenarios {
   })
 }
 
-test "--output refuses an empty save, whether or not FILE exists" with scenarios {
+test "an empty save is only refused with a FILE, whether or not that exists" with scenarios {
   (option, input) = (each("", "--flatten"), each("", "{mark}\n\r\n"))
   had: Text? = each(none, game_save)
   with_tool(() => {
     if had is some(text) { write_file("game.save", text) }
+    expect run_command(option, input) == CommandResult {}
+    expect run_command("{option} --output -", input) == CommandResult {}
     expect run_command("{option} --output game.save", input) == CommandResult {
       exit_code: 2,
       stderr: "unflatten: \"game.save\" wasn't written: there are no scripts\n",
@@ -147,19 +144,19 @@ test "forgetting --flatten leaves a working save alone" with scenarios {
 }
 
 test "recovery holds FILE back just when it was given blocks and recovered none" (
-  first: Body,
-  others: List<Body>,
+  first: Lines,
+  others: List<Lines>,
   top: Bool,
   last_return: Bool,
   is_new: Bool,
 ) with scenarios {
-  bodies = [first] + others.first_items(3)
+  scripts = [first] + others.first_items(3)
   input = (if top { "feed the cat\n" } else { "" })
-    + bodies.map(body => "script Cat\n{body.text}").join("")
+    + scripts.map(lines => "script Cat\n{lines.text}").join("")
     + (if last_return { "\r" } else { "" })
   had: Text? = if is_new { none } else { game_save }
   is_held_back =
-    bodies.any(body => body.begins_as_blocks) and not bodies.any(body => body.gives_block)
+    scripts.any(lines => lines.begins_as_blocks) and not scripts.any(lines => lines.gives_block)
   last_report = "unflatten: \"./out\" wasn't written: blocks need --flatten\n"
   with_tool(() => {
     if had is some(text) { write_file("out", text) }
