@@ -196,12 +196,45 @@ test "blocks among steps that can be recovered are still written" with scenarios
   })
 }
 
-test "--flatten doesn't try the file if a script is kept" with scenarios {
+test "a save whose scripts are all tangled is still written, byte for byte" with scenarios {
+  save = "{mouse}script Bat\n1 count 3\n2 do flap\n"
+  why = "is kept as steps: its jumps can't be nested, at step 1"
   with_tool(() => {
-    expect run_command("--flatten --output missing/x", input: "script A\nend\n") == CommandResult {
+    expect run_command("--output kept.blocks", input: save) == CommandResult {
       exit_code: 1,
-      stderr: kept_as_blocks(1, "A", "an end has no block, on line 2")
-        + "unflatten: \"missing/x\" wasn't written\n",
+      stderr: "unflatten: line 1: \"Mouse\" {why}\nunflatten: line 6: \"Bat\" {why}\n",
+    }
+
+    expect read_file("kept.blocks") == save
+    expect run_command("--flatten kept.blocks") == CommandResult { stdout: save }
+    expect run_command("--flatten kept.blocks --output ./kept.blocks") == CommandResult {
+      exit_code: 2,
+      stderr: "unflatten: the output would go into the save itself\n",
+    }
+
+    expect read_file("kept.blocks") == save
+  })
+}
+
+test "a FILE that can't be written outranks a forgotten --flatten" with scenarios {
+  with_tool(() => {
+    expect run_command("--output missing/game.save", input: "script Cat\n  do hop\n")
+      == CommandResult {
+        exit_code: 3,
+        stderr: "unflatten: \"missing/game.save\" can't be written: no such file or folder\n",
+      }
+  })
+}
+
+test "--flatten doesn't try the file if a script is kept" with scenarios {
+  (input, why) = each(
+    ("script Cat\nend\n", "an end has no block, on line 2"),
+    ("script Cat\n  do hop\n  next turn\n", "a block needs a loop around it, on line 3"),
+  )
+  with_tool(() => {
+    expect run_command("--flatten --output missing/game.save", input) == CommandResult {
+      exit_code: 1,
+      stderr: kept_as_blocks(1, "Cat", why) + "unflatten: \"missing/game.save\" wasn't written\n",
     }
   })
 }

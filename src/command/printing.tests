@@ -24,6 +24,34 @@ test "scripts that can't be recovered stay in their places, and are reported" wi
   })
 }
 
+test "blocks that can never run come back, and so does an empty else" with scenarios {
+  steps = "script Cat\n1 jump 9 if at home\n2 jump 5 unless tired\n3 jump 1\n4 do yawn\n"
+    + "5 do step\n6 jump 9\n7 do skip\n8 jump 1\n9 jump 12 unless fed\n10 do purr\n"
+    + "11 jump 12\n12 stop\n13 do play meow\n"
+  with_tool(() => {
+    expect run_command("", input: steps) == CommandResult {
+      stdout: "script Cat\n  until at home\n    if tired\n      next turn\n      do yawn\n"
+        + "    end\n    do step\n    leave loop\n    do skip\n  end\n"
+        + "  if fed\n    do purr\n  else\n  end\n  stop\n  do play meow\n",
+    }
+  })
+}
+
+test "a name may be used twice, and a damaged heading joins the script before it" with scenarios {
+  far_jump = "script Cat\n1 do hop\n2 jump 4\n"
+  joined = "script Dog\n1 stop\nscrpt Fish\n1 do swim\n"
+  save = "{far_jump}script Cat\n1 do hop\n2 jump 1\n{joined}script Owl\n1 do hoot\n"
+  with_tool(() => {
+    expect run_command("", input: save) == CommandResult {
+      exit_code: 1,
+      stdout: "{far_jump}script Cat\n  forever\n    do hop\n  end\n{joined}script Owl\n  do hoot\n",
+      stderr: "unflatten: line 1: \"Cat\" is kept as steps: a step jumps past its end, on line 3\n"
+        + "unflatten: line 7: \"Dog\" is kept as steps: "
+        + "a step is missing or out of order, on line 9\n",
+    }
+  })
+}
+
 test "--flatten reads blocks from a file, which is left alone" with scenarios {
   given = "script Cat\n  forever\n    repeat 3\n      if touching mouse\n"
     + "        do say Got you!\n        leave loop\n      else\n        do move 10\n"
