@@ -1,17 +1,8 @@
 #!/bin/sh
 # Runs the built program, $PROGRAM, with an output sent to the save that it reads, which mustn't change.
-set -eu
+. "$(dirname "$0")/helpers.sh"
 
-# Takes the exit code to expect, and the rest of the command line, with its redirections.
-expect_exit() {
-  code=0
-  eval "\"\$PROGRAM\" $2" || code=$?
-  test "$code" = "$1" || { echo "$2: exit code $code" >&2; exit 1; }
-}
-
-expect_refusal_message() {
-  echo 'unflatten: the output would go into the save itself' | diff - err >&2
-}
+refusal='the output would go into the save itself'
 
 touch game
 ln game hard_link
@@ -23,7 +14,7 @@ for save in 'script Cat\n1 stop\n' 'script Cat\n1 fly\n' 'not a save\n'; do
     for output in '>> game' '1<> game' '>> soft_link' '--output game' '--output ./game' \
         '--output soft_link' '--output hard_link' '--output other >> game'; do
       expect_exit 2 "$input $output 2> err"
-      expect_refusal_message
+      expect_report "$refusal"
       cmp original game
     done
 
@@ -37,9 +28,9 @@ done
 
 # Here the shell has already emptied the save, which mustn't pass for a success.
 expect_exit 2 'game > game 2> err'
-expect_refusal_message
+expect_report "$refusal"
 expect_exit 2 'game --output other > game 2> err'
-expect_refusal_message
+expect_report "$refusal"
 test ! -e other
 
 # Reports mustn't end up in a file that --output leaves as it was.
@@ -55,7 +46,7 @@ done
 # A device may be both input and output, as a terminal is. So may a file that isn't the save.
 expect_exit 0 '< /dev/null > /dev/null 2>&1'
 expect_exit 2 '--output /dev/null < /dev/null 2> err'
-echo "unflatten: \"/dev/null\" wasn't written: there are no scripts" | diff - err >&2
+expect_report "\"/dev/null\" wasn't written: there are no scripts"
 expect_exit 0 'original --output /dev/null 2> /dev/null'
 printf 'script Cat\n1 stop\n' > game
 : > out

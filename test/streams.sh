@@ -1,18 +1,11 @@
 #!/bin/sh
 # Runs the built program, $PROGRAM, with --output on open streams that lead to a regular file.
-set -eu
-
-# Takes the exit code to expect, and the rest of the command line, with its redirections.
-expect_exit() {
-  code=0
-  eval "\"\$PROGRAM\" $2" || code=$?
-  test "$code" = "$1" || { echo "$2: exit code $code" >&2; exit 1; }
-}
+. "$(dirname "$0")/helpers.sh"
 
 # Takes the files whose contents log should have, in order.
 expect_log() {
   cat "$@" > expected
-  python3 "$(dirname "$0")/stalls.py" < log | diff expected - >&2
+  without_stall_notices < log | diff expected - >&2
 }
 
 printf 'script Cat\n1 stop\n' > steps
@@ -50,8 +43,8 @@ expect_like_pipe() {
     cmp log same_log
 
     # A stream is written in batches, so the reports may come sooner.
-    { cat greeting; python3 "$(dirname "$0")/stalls.py" < piped; } | sort > expected
-    python3 "$(dirname "$0")/stalls.py" < log | sort | diff expected - >&2
+    { cat greeting; without_stall_notices < piped; } | sort > expected
+    without_stall_notices < log | sort | diff expected - >&2
   done
 }
 

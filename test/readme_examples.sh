@@ -1,10 +1,9 @@
 #!/bin/sh
 # Runs the built program, $PROGRAM, with the real Python module, on the examples in README.md.
-set -eu
+. "$(dirname "$0")/helpers.sh"
 
-code=0
-"$PROGRAM" "$(dirname "$0")/../examples/chase.save" > out 2> err || code=$?
-test "$code" = 1
+cp "$test_folder/../examples/chase.save" .
+expect_exit 1 'chase.save > out 2> err'
 
 diff - out <<'END'
 script Cat
@@ -25,19 +24,17 @@ script Mouse
 4 jump 2
 END
 
-python3 "$(dirname "$0")/stalls.py" < err > reports
+without_stall_notices < err > reports
 diff - reports <<'END'
 unflatten: line 12: "Mouse" is kept as steps: its jumps can't be nested, at step 1
 END
 
-code=0
-"$PROGRAM" "$(dirname "$0")/../examples/chase.save" --output chase.blocks 2> err || code=$?
-test "$code" = 1
+expect_exit 1 'chase.save --output chase.blocks 2> err'
 cmp out chase.blocks
 
 sed 's/repeat 3/forever/' chase.blocks > edited.blocks
-"$PROGRAM" --flatten edited.blocks --output new.save 2> err
-python3 "$(dirname "$0")/stalls.py" < err > reports
+expect_exit 0 '--flatten edited.blocks --output new.save 2> err'
+without_stall_notices < err > reports
 test ! -s reports
 
 diff - new.save <<'END'
