@@ -1,33 +1,29 @@
 #!/usr/bin/env python3
 """Runs the built program, $PROGRAM, on saves that are far longer and deeper than a child's."""
 
-import os
-import subprocess
 import sys
 from pathlib import Path
 
 sys.dont_write_bytecode = True
-sys.path.insert(0, str(Path(__file__).resolve().parent.parent / "legacy"))
 sys.setrecursionlimit(2000)
 
+from helpers import run
 from flat_saves import Do, Forever, If, Jump, Leave, Next, Repeat, Script, flatten, save
-from stalls import without_stall_notices
 
 
 def expect_run(args, text, code, output, message=""):
     """Checks what's printed, and then what --output writes."""
-    run = subprocess.run([os.environ["PROGRAM"], *args], input=text, capture_output=True, text=True)
-    name, stderr = [*args, text[: text.index("\n")]], without_stall_notices(run.stderr)
-    assert run.returncode == code, f"{name}: exit code {run.returncode}: {stderr[:500]}"
-    assert run.stdout == output, f"{name}: wrong output"
-    assert stderr == message, f"{name}: {stderr[:500]}"
+    name, given = [*args, text[: text.index("\n")]], text.encode()
+    printed = run(*args, given=given)
+    assert printed.code == code, f"{name}: exit code {printed.code}: {printed.stderr[:500]}"
+    assert printed.stdout == output.encode(), f"{name}: wrong output"
+    assert printed.stderr == message, f"{name}: {printed.stderr[:500]}"
 
     file = Path("result")
     file.write_text("as it was")
     if args == ["--flatten"] and code == 1:
         output, message = "as it was", message + 'unflatten: "result" wasn\'t written\n'
-    run = subprocess.run([os.environ["PROGRAM"], *args, "--output", file], input=text, capture_output=True, text=True)
-    assert (run.returncode, run.stdout, without_stall_notices(run.stderr)) == (code, "", message), name
+    assert run(*args, "--output", file, given=given) == (code, b"", message), name
     assert file.read_text() == output, f"{name}: wrong file"
 
 

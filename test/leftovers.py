@@ -5,7 +5,6 @@ It doesn't know how those files are named, so it also notices if a later library
 """
 
 import itertools
-import os
 import subprocess
 import sys
 import time
@@ -13,24 +12,27 @@ from pathlib import Path
 
 sys.dont_write_bytecode = True
 
-from stalls import without_stall_notices
+from helpers import run, start
 
-PROGRAM = os.environ["PROGRAM"]
 STEPS, BLOCKS = b"script Cat\n1 stop\n", b"script Cat\n  stop\n"
 NAMES = ["game", "Game", "game.blocks", ".a-2.saving~", "\udcff", "a" * 222, "a" * 255, "a" + "é" * 120]
-directions = itertools.cycle([([], STEPS, BLOCKS), (["--flatten"], BLOCKS, STEPS)] * 2 + [([], STEPS, BLOCKS)])
+RECOVER, FLATTEN = ([], STEPS, BLOCKS), (["--flatten"], BLOCKS, STEPS)
+
+# Each run takes the next direction, since trying both would double the time. The loops below make their
+# runs in pairs, so a cycle of even length would always give the first of a pair the same direction.
+directions = itertools.cycle([RECOVER, FLATTEN, RECOVER, FLATTEN, RECOVER])
 
 
 def kill_two_runs(file):
     """Returns what they leave. Nobody reads their reports, so neither can finish first."""
     before = set(file.parent.iterdir())
-    runs = [subprocess.Popen([PROGRAM, "damaged", "--output", file], stderr=subprocess.PIPE) for _ in range(2)]
+    processes = [start("damaged", "--output", file) for _ in range(2)]
     deadline = time.monotonic() + 60
     while len(left := set(file.parent.iterdir()) - before) < 2 and time.monotonic() < deadline:
         time.sleep(0.01)
-    for run in runs:
-        run.kill()
-        run.communicate()
+    for process in processes:
+        process.kill()
+        process.communicate()
     assert len(left) == 2, left
     return sorted(left, reverse=True)
 
@@ -53,20 +55,16 @@ def try_run(leftover, way, file, is_refused):
             "standard input": "-",
             "descriptor": f"/dev/fd/{opened.fileno()}",
         }[way]
-        run = subprocess.run(
-            [PROGRAM, *options, operand, "--output", file],
-            stdin=opened if operand == "-" else subprocess.DEVNULL,
-            pass_fds=[opened.fileno()],
-            capture_output=True,
-        )
+        stdin = opened if operand == "-" else subprocess.DEVNULL
+        done = run(*options, operand, "--output", file, stdin=stdin, pass_fds=[opened.fileno()])
 
-    case = (options, leftover, way, file, run)
+    case = (options, leftover, way, file, done)
     assert leftover.exists() and leftover.read_bytes() == given, f"the input was lost: {case}"
-    assert (run.returncode, run.stdout) == (2 if is_refused else 0, b""), case
-    assert (b"would remove the save" in run.stderr) == is_refused, case
+    assert (done.code, done.stdout) == (2 if is_refused else 0, b""), case
+    assert ("would remove the save" in done.stderr) == is_refused, case
     assert (file.read_bytes() if file.exists() else None) == (None if is_refused else converted), case
     file.resolve().unlink(missing_ok=True)
-    return without_stall_notices(run.stderr.decode(errors="replace"))
+    return done.stderr
 
 
 Path("damaged").write_text("script Cat\n1 fly\n" * 20_000)

@@ -4,31 +4,12 @@
 import random
 import sys
 import unittest
-from pathlib import Path
 
 sys.dont_write_bytecode = True
-sys.path.insert(0, str(Path(__file__).resolve().parent.parent / "legacy"))
 
+from helpers import random_blocks
 from flat_saves import Count, Do, Forever, If, Jump, Leave, Next, Repeat, Script, Stop, Until
 from flat_saves import flatten, load, save
-
-
-def random_blocks(rng, depth, in_loop=False):
-    def body(in_loop):
-        return random_blocks(rng, depth - 1, in_loop)
-
-    makers = [lambda: Do(f"say {rng.randrange(1000)}")] * 3 + [Stop]
-    if in_loop:
-        makers += [Leave, Next]
-    if depth > 0:
-        makers += [
-            lambda: If("a", body(in_loop)),
-            lambda: If("b", body(in_loop), body(in_loop)),
-            lambda: Repeat(str(rng.randrange(4)), body(True)),
-            lambda: Until("c", body(True)),
-            lambda: Forever([Do("wait"), *body(True)]),  # Each turn logs, so that a game ends.
-        ]
-    return [rng.choice(makers)() for _ in range(rng.randrange(4))]
 
 
 class GameOver(Exception):

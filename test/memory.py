@@ -1,27 +1,26 @@
 #!/usr/bin/env python3
 """Runs the built program, $PROGRAM, on scripts that need more memory than it's allowed."""
 
-import os
-import subprocess
 import sys
 from pathlib import Path
 
 sys.dont_write_bytecode = True
-sys.path.insert(0, str(Path(__file__).resolve().parent.parent / "legacy"))
 
+from helpers import run
 from flat_saves import Count, Do, Jump, Script, Stop, save
+
+MEMORY = "64M"
 
 
 def expect_kept_as(form, args, name, big, small, small_output):
-    env = {**os.environ, "STET_MEMORY": "64M"}
-    run = subprocess.run([os.environ["PROGRAM"], *args], input=big + small, capture_output=True, text=True, env=env)
+    done = run(*args, given=(big + small).encode(), memory=MEMORY)
 
     # The runtime says where it stopped the work, in lines of its own.
-    reports = [line for line in run.stderr.splitlines() if line.startswith("unflatten: ")]
+    reports = [line for line in done.stderr.splitlines() if line.startswith("unflatten: ")]
     why = "there isn't enough memory to recover it"
-    assert reports == [f'unflatten: line 1: "{name}" is kept as {form}: {why}'], f"{name}: {run.stderr[-500:]}"
-    assert run.returncode == 1, f"{name}: exit code {run.returncode}"
-    assert run.stdout == big + small_output, f"{name}: wrong output"
+    assert reports == [f'unflatten: line 1: "{name}" is kept as {form}: {why}'], f"{name}: {done.stderr[-500:]}"
+    assert done.code == 1, f"{name}: exit code {done.code}"
+    assert done.stdout == (big + small_output).encode(), f"{name}: wrong output"
 
 
 DOG_STEPS, DOG_BLOCKS = save([Script("Dog", [Stop()])]), "script Dog\n  stop\n"
@@ -62,7 +61,7 @@ expect_only_this_unflattened("Copying", steps + "fly\n", form="steps")
 
 # Each script's blocks fit in memory, but all 100 MB of them don't, and --output doesn't need them to.
 many = save([Script("Deep", hops_in_choices(1000, 1000))] * 25).encode()
-command, env = [os.environ["PROGRAM"]], {**os.environ, "STET_MEMORY": "64M"}
-printed = subprocess.run(command, input=many, capture_output=True, env=env, check=True).stdout
-subprocess.run([*command, "--output", "blocks"], input=many, capture_output=True, env=env, check=True)
-assert len(printed) > 100_000_000 and Path("blocks").read_bytes() == printed
+printed = run(given=many, memory=MEMORY)
+written = run("--output", "blocks", given=many, memory=MEMORY)
+assert printed.code == written.code == 0, (printed.stderr, written.stderr)
+assert len(printed.stdout) > 100_000_000 and Path("blocks").read_bytes() == printed.stdout

@@ -89,13 +89,15 @@ sort log | cmp expected -
 
 # A write that fails is reported. Here no file may grow past 1 MB, and log is nearly there.
 head -c 1000000 /dev/zero > log
-python3 - <<'END'
-import resource, subprocess
+PYTHONPATH=$test_folder python3 -B - <<'END'
+import resource
+from helpers import run
 
 resource.setrlimit(resource.RLIMIT_FSIZE, (1_000_010, 1_000_010))
-command = '"$PROGRAM" steps --output /dev/fd/3 3>> log'
-run = subprocess.run(command, shell=True, capture_output=True, text=True)
-assert run.returncode == 3 and 'unflatten: "/dev/fd/3" can\'t be written: ' in run.stderr, run
+with open("log", "ab") as log:
+    stream = f"/dev/fd/{log.fileno()}"
+    done = run("steps", "--output", stream, pass_fds=[log.fileno()])
+assert done.code == 3 and f'unflatten: "{stream}" can\'t be written: ' in done.stderr, done
 END
 
 # Nothing is added through a descriptor that's only open to read, or that the caller didn't open, or

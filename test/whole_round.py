@@ -1,29 +1,26 @@
 #!/usr/bin/env python3
 """Checks rules 8 to 10 in NOTES.md on the built program, $PROGRAM, with the old module as the judge."""
 
-import os
 import random
 import re
-import subprocess
 import sys
 from pathlib import Path
 
 sys.dont_write_bytecode = True
-sys.path.insert(0, str(Path(__file__).resolve().parent.parent / "legacy"))
 
+from helpers import random_blocks, run
 from flat_saves import Jump, Script, flatten, load, save
-from legacy import random_blocks
 
 SLOTS = ["hop", " ", "\t", " a  b\t", "end", "else", "script x", "1 stop", "\0", "\v\f\x1c", "\x85\u2028", "\ufeffé"]
 LINES = [b"end", b"else", b"\tforever ", b"if a", b"leave loop", b"next turn", b"do a", b"do ", b"1 stop", b" ", b""]
 rng = random.Random(1)
 
 
-def run(given, *args):
+def convert(given, *args):
     """Returns the exit code, the output, and the line numbers of the scripts that were kept."""
-    done = subprocess.run([os.environ["PROGRAM"], *args], input=given, capture_output=True)
-    kept = re.findall(rb'^unflatten: line (\d+): ".*" is kept as ', done.stderr, re.MULTILINE)
-    return done.returncode, done.stdout, set(map(int, kept))
+    done = run(*args, given=given)
+    kept = re.findall(r'^unflatten: line (\d+): ".*" is kept as ', done.stderr, re.MULTILINE)
+    return done.code, done.stdout, set(map(int, kept))
 
 
 def scripts_in(text):
@@ -52,16 +49,16 @@ def edited(script):
 
 # A save comes back from a round with no edits.
 original = save([random_script() for _ in range(5000)]).encode()
-_, recovered, _ = run(original)
-assert run(recovered, "--flatten") == (0, original, set())
+_, recovered, _ = convert(original)
+assert convert(recovered, "--flatten") == (0, original, set())
 
-_, untidy, _ = run(original.replace(b"\n", b"\r\n\n"))
-code, again, _ = run(untidy, "--flatten")
+_, untidy, _ = convert(original.replace(b"\n", b"\r\n\n"))
+code, again, _ = convert(untidy, "--flatten")
 assert (code, again.replace(b"\r\n\n", b"\n")) == (0, original)
 
 # After edits, each script is kept as it was given, or copied, or flattened.
 edits = [edited(script) for script in scripts_in(recovered)]
-code, output, kept = run(b"".join(edits), "--flatten")
+code, output, kept = convert(b"".join(edits), "--flatten")
 assert code == 1
 
 line_number, accepted, flattened = 1, [], []
@@ -76,14 +73,14 @@ for given, printed in zip(edits, scripts_in(output), strict=True):
 assert len(kept) > 1000 and len(accepted) > len(flattened) > 1000
 
 # All that was flattened is recovered again, and the old loader takes all that exits with 0.
-assert run(b"".join(flattened))[0] == 0
-code, output, _ = run(b"".join(accepted), "--flatten")
+assert convert(b"".join(flattened))[0] == 0
+code, output, _ = convert(b"".join(accepted), "--flatten")
 assert code == 0 and len(load(output.decode())) == len(accepted)
 
 # So it does all that --output writes, and one kept script among the others holds them all back.
 file = Path("new.save")
-assert run(b"".join(accepted), "--flatten", "--output", file) == (0, b"", set())
+assert convert(b"".join(accepted), "--flatten", "--output", file) == (0, b"", set())
 assert file.read_bytes() == output
 rejected = next(given for given in edits if given not in accepted)
-code, printed, kept = run(b"".join([*accepted[:1000], rejected, *accepted[1000:]]), "--flatten", "--output", file)
+code, printed, kept = convert(b"".join([*accepted[:1000], rejected, *accepted[1000:]]), "--flatten", "--output", file)
 assert (code, printed, len(kept)) == (1, b"", 1) and file.read_bytes() == output
