@@ -200,12 +200,12 @@ there was a choice. Its limit of 1,000 deep is on the blocks that this rule give
 ### Where the code is
 The old module is legacy/flat_saves.py, which runs in a sandbox with no access to your files or the
 network. src/nesting.stet finds the blocks, and src/recovery.stet has them checked. For `--flatten`,
-src/edits.stet reads the blocks, and src/saving.stet has them flattened and recovered again.
+src/edits.stet reads the blocks, and src/flattening.stet has them flattened and recovered again.
 src/output_file.stet finds out what kind of file FILE is, and writes it.
 
 ## How sure it is
 The claims rest on two descriptions of the old module, which share only types with the command:
-src/flattening.stet has the table above, and src/save_text.stet has how a save is spelled. A third,
+src/block_steps.stet has the table above, and src/save_text.stet has how a save is spelled. A third,
 src/block_text.stet, has how edited blocks are written. The longer proofs are in src/proofs/.
 
 **Proved:**

@@ -6,7 +6,7 @@ import ./block_text { are_written, block_height, is_written, line_count, write_o
 import ./blocks { Block }
 import ./nesting { max_nesting }
 import ./save_text { content }
-import ./saves { Saved }
+import ./inputs { ScriptText }
 import ./steps { Label }
 
 pub data Edited { name: Label, blocks: List<Block> }
@@ -29,9 +29,9 @@ pub fn Mistake.message(self) -> Text {
 // The lines after a heading that aren't skipped, and the number of each in the whole input.
 type Listing { lines: List<Line>, numbers: List<Int> } where lines.size == numbers.size
 
-pub fn read(saved: Saved) -> Edited {
-  spec texts = saved.bytes.split_inclusive('\n')
-  spec listed = texts[1..].filter_map(text => block_lines.parse(saves.without_line_end(text)))
+pub fn read(given: ScriptText) -> Edited {
+  spec texts = given.bytes.split_inclusive('\n')
+  spec listed = texts[1..].filter_map(text => block_lines.parse(inputs.without_line_end(text)))
 
   // What's read is what the lines write out, and whatever they write out is read.
   claim if succeeds {
@@ -44,23 +44,23 @@ pub fn read(saved: Saved) -> Edited {
     }
   }
 
-  lines = saved.bytes.split_inclusive('\n')
+  lines = given.bytes.split_inclusive('\n')
   name = name_in(lines[0])
-    else fail Mistaken { line_number: saved.line_number, mistake: :unreadable }
-  Edited { name, blocks: Listing(lines[1..], saved.line_number).all_blocks() }
+    else fail Mistaken { line_number: given.line_number, mistake: :unreadable }
+  Edited { name, blocks: Listing(lines[1..], given.line_number).all_blocks() }
 }
 
 fn name_in(heading: [u8]) -> Label? {
-  name = try saves.without_line_end(heading).strip_prefix("script ")
+  name = try inputs.without_line_end(heading).strip_prefix(inputs.heading_prefix)
   Label.of(try name.utf8())
 }
 
 fn Listing.new(texts: [[u8]], heading_number: Size) -> Listing {
-  claim result.lines == texts.filter_map(text => block_lines.parse(saves.without_line_end(text)))
+  claim result.lines == texts.filter_map(text => block_lines.parse(inputs.without_line_end(text)))
 
   var lines = List<Line>(), numbers = List<Int>()
   for index, text in texts {
-    lines.push(block_lines.parse(saves.without_line_end(text)) else continue)
+    lines.push(block_lines.parse(inputs.without_line_end(text)) else continue)
     numbers.push(heading_number + 1 + index)
   }
 

@@ -1,7 +1,7 @@
 import ./blocks { outline }
 
 // The heading is on line 10.
-fn read_text(text: [u8]) -> Edited { read(Saved { line_number: 10, bytes: text }) }
+fn read_text(text: [u8]) -> Edited { read(ScriptText { line_number: 10, bytes: text }) }
 
 fn mistake_in(text: [u8]) -> (Mistake, Int)? {
   _ = read_text(text) catch e { return (e.mistake, e.line_number) }

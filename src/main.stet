@@ -15,14 +15,14 @@ import ./old_module { OldModule }
 import ./outcomes { Outcome }
 import ./output_file { standard_error, standard_input, standard_output }
 import ./recovery
-import ./save_text { begins_as_steps, has_body }
-import ./saves { Preamble, Save, Saved }
-import ./saving
+import ./save_text { begins_as_steps, has_more_than_heading }
+import ./inputs { Preamble, Input, ScriptText }
+import ./flattening
 
 // Whatever is done to recover or flatten a script is done in a task that can be stopped by itself,
 // so that running out of memory there can't take the other scripts with it.
-claim before Saved.load(_) inside recovery.in_own_task { true }
-claim before Saved.as_written(_) inside recovery.in_own_task { true }
+claim before ScriptText.load(_) inside recovery.in_own_task { true }
+claim before ScriptText.as_written(_) inside recovery.in_own_task { true }
 claim before edits.read(_) inside recovery.in_own_task { true }
 claim before nesting.nest(_) inside recovery.in_own_task { true }
 claim before blocks.outline(_, _) inside recovery.in_own_task { true }
@@ -61,15 +61,15 @@ fn report(exit: Exit, message: Str) -> u8 {
   io.report(exit.code, "unflatten: {system.unquoted_line(message)}")
 }
 
-fn convert(script: Saved, direction: Direction) -> Outcome {
+fn convert(script: ScriptText, direction: Direction) -> Outcome {
   claim match direction {
     :to_blocks => recovery.recover(script) returned result
-    :to_steps => saving.flatten(script) returned result
+    :to_steps => flattening.flatten(script) returned result
   }
 
   match direction {
     :to_blocks => recovery.recover(script)
-    :to_steps => saving.flatten(script)
+    :to_steps => flattening.flatten(script)
   }
 }
 
@@ -82,18 +82,26 @@ spec fn is_any_kept() -> Bool {
 }
 
 spec fn has_any_body_passed() -> Bool {
-  any convert(script) returned outcome { outcome.notice is none and has_body(script.bytes) }
+  any convert(script) returned outcome {
+    outcome.notice is none and has_more_than_heading(script.bytes)
+  }
 }
 
-spec fn has_blocks(save: Save) -> Bool {
-  any script in save.scripts { has_body(script.bytes) and not begins_as_steps(script.bytes) }
+spec fn has_blocks(save: Input) -> Bool {
+  any script in save.scripts {
+    has_more_than_heading(script.bytes) and not begins_as_steps(script.bytes)
+  }
 }
 
 // Passes on the next part of the result. Claims name this function, since they can't name `add`.
 fn print(output: [u8], add: fn([u8]) fails io.Error) { add(output) }
 
 // Prints the scripts in order, and reports each one that has a notice.
-fn print_scripts(scripts: [Saved], direction: Direction, add: fn([u8]) fails io.Error) -> Printed {
+fn print_scripts(
+  scripts: [ScriptText],
+  direction: Direction,
+  add: fn([u8]) fails io.Error,
+) -> Printed {
   claim before convert(_, chosen) { chosen == direction }
 
   // Each write is the outcome of the next script in order, and no script is left out.
@@ -163,7 +171,7 @@ fn print_preamble(preamble: Preamble, add: fn([u8]) fails io.Error) -> u8 {
 }
 
 // Prints any preamble and then the scripts.
-fn print_save(save: Save, direction: Direction, add: fn([u8]) fails io.Error) -> Printed {
+fn print_save(save: Input, direction: Direction, add: fn([u8]) fails io.Error) -> Printed {
   claim never uses print except [print_preamble, print_scripts]
   claim never uses Log except [print_preamble, print_scripts]
 
@@ -192,7 +200,7 @@ fn print_save(save: Save, direction: Direction, add: fn([u8]) fails io.Error) ->
   Printed { ..printed, code: max(code, printed.code) }
 }
 
-fn print_to_stdout(save: Save, direction: Direction) -> u8 {
+fn print_to_stdout(save: Input, direction: Direction) -> u8 {
   // Each part is written once and unchanged, and it's lost just when that write fails.
   claim print.calls.size == io.write_stdout.calls.size
   claim before io.write_stdout(output) {
@@ -209,7 +217,7 @@ fn print_to_stdout(save: Save, direction: Direction) -> u8 {
 
 // Blocks can be far larger than their save, so they aren't gathered in memory. The file is still
 // only replaced once they've all been added.
-fn recover_to_file(save: Save, file: Path) -> u8 {
+fn recover_to_file(save: Input, file: Path) -> u8 {
   // The file is replaced whatever was kept, but not if any of the result was lost.
   claim output_file.write.calls.size == 1
   claim fails == (output_file.write failed _)
@@ -240,7 +248,7 @@ fn recover_to_file(save: Save, file: Path) -> u8 {
 }
 
 // The steps are held back until every script has passed, since a pipe couldn't give them back.
-fn flatten_to_file(save: Save, file: Path, name: Str) -> u8 {
+fn flatten_to_file(save: Input, file: Path, name: Str) -> u8 {
   // The file isn't touched until every script has passed, and then it is.
   claim before output_file.write(_) { print_save returned Printed { code: 0, .. } }
   claim output_file.write.calls.size
@@ -265,7 +273,7 @@ fn flatten_to_file(save: Save, file: Path, name: Str) -> u8 {
   code
 }
 
-fn print_to_file(save: Save, direction: Direction, file: cli.File) -> u8 {
+fn print_to_file(save: Input, direction: Direction, file: cli.File) -> u8 {
   if save.scripts.is_empty() {
     return report(:refused, "\"{file.text()}\" wasn't written: there are no scripts")
   }
@@ -297,13 +305,13 @@ fn leads_to(written: Path, file: Path) -> Bool {
 }
 
 spec fn is_unreadable() -> Bool {
-  io.reader_or_stdin failed _ or io.Reader.read_all failed _ or saves.split failed _
+  io.reader_or_stdin failed _ or io.Reader.read_all failed _ or inputs.split failed _
 }
 
 spec fn has_nothing_to_write() -> Bool {
   last cli.read<Options> returned options
     and options.output?.path() is not none
-    and last saves.split returned save
+    and last inputs.split returned save
     and save.scripts.size == 0
 }
 
@@ -367,7 +375,7 @@ fn main() -> u8 {
   }
 
   // It's never written from an input that has no scripts, which would wipe it.
-  claim before output_file.write(_) { last saves.split returned save and save.scripts.size > 0 }
+  claim before output_file.write(_) { last inputs.split returned save and save.scripts.size > 0 }
 
   // With a FILE, nothing is printed. With --flatten, it's only written if nothing was kept.
   claim before io.write_stdout(_) {
@@ -391,7 +399,7 @@ fn main() -> u8 {
 
   // What's printed is the save in the bytes that were read, and only once.
   claim before print_save(save) {
-    last io.Reader.read_all returned bytes and saves.split(bytes) == save
+    last io.Reader.read_all returned bytes and inputs.split(bytes) == save
   }
 
   claim print_save.calls.size <= 1
@@ -450,7 +458,7 @@ fn main() -> u8 {
   }
 
   bytes = io.reader_or_stdin(path).read_all() catch e { return report(:refused, "{e}") }
-  save = saves.split(bytes) catch e {
+  save = inputs.split(bytes) catch e {
     return report(:refused, "line {e.line_number}: a save has to begin with \"script NAME\"")
   }
 

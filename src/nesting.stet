@@ -10,7 +10,7 @@
 //   leave loop          jump(EXIT), of the innermost loop
 //   next turn           jump(TOP), of the innermost loop
 import ./blocks { Block }
-import ./flattening {
+import ./block_steps {
   Loop, actions_in_block, actions_in_blocks, actions_in_steps, are_laid_out, block_size,
   flattens_to, is_laid_out, step_count,
 }

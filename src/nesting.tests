@@ -1,9 +1,9 @@
 import ./blocks { outline }
 import ./old_module { OldModule }
-import ./saves
+import ./inputs
 
 fn old_flatten(blocks: [Block]) -> List<Step> {
-  saves.split(OldModule.flatten(outline("Cat", blocks))).scripts[0].load().steps
+  inputs.split(OldModule.flatten(outline("Cat", blocks))).scripts[0].load().steps
 }
 
 fn expect_recovered(blocks: [Block]) { expect nest(old_flatten(blocks)) == blocks }

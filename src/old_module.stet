@@ -1,6 +1,6 @@
 // The way to the old Python module in legacy/. old_module.py answers the port.
 import glue
-import ./saves { Script }
+import ./inputs { Script }
 
 pub port OldModule {
   // Flattens one script's blocks, and returns the text that a save would hold for it. It takes the

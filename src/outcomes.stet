@@ -2,11 +2,11 @@
 import glue
 import ./edits
 import ./nesting
-import ./saves
+import ./inputs
 
 // Why a script was kept. Only flattening gives the last two.
 pub type Problem =
-  | damaged(saves.Damaged)
+  | damaged(inputs.Damaged)
   | tangled(nesting.Tangled)
   | too_deep
   | different_steps

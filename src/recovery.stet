@@ -3,14 +3,14 @@
 import glue
 import tasks
 import ./blocks { Block }
-import ./flattening { actions_in_blocks, actions_in_steps, flattens_to }
+import ./block_steps { actions_in_blocks, actions_in_steps, flattens_to }
 import ./nesting { Tangled }
 import ./old_module { OldModule }
 import ./outcomes { Outcome, Problem }
 import ./save_text { tidied }
-import ./saves { Damaged, Saved, Script }
+import ./inputs { Damaged, ScriptText, Script }
 
-pub fn recover(saved: Saved) -> Outcome {
+pub fn recover(saved: ScriptText) -> Outcome {
   // A script that isn't recovered is kept as steps, byte for byte.
   claim if result.notice is some(notice) {
     notice is :kept_as_steps(_) and result.output == saved.bytes
@@ -100,7 +100,7 @@ fn in_own_task<R: Copy + Owned>(work: concurrent fn() -> R fails Problem) -> R {
   tasks.isolated(work)
 }
 
-fn checked_outline(saved: Saved) -> Text {
+fn checked_outline(saved: ScriptText) -> Text {
   script = saved.load() catch damaged { fail Problem.damaged(damaged) }
   nested = nesting.nest(script.steps) catch e {
     fail match e {

@@ -1,6 +1,6 @@
 import sim
 
-fn saved(text: [u8]) -> Saved { Saved { line_number: 1, bytes: text } }
+fn saved(text: [u8]) -> ScriptText { ScriptText { line_number: 1, bytes: text } }
 
 fn kept(text: [u8], problem: Problem) -> Outcome {
   Outcome { output: text, notice: :kept_as_steps(problem) }
@@ -30,7 +30,7 @@ type BrokenModule {}
 
 BrokenModule is OldModule {
   fn flatten(self, _outline: Str) -> Text { fail glue.LibraryError { message: "oops" } }
-  fn load(self, _save: Str) -> List<saves.Script> { panic("the old loader is never used") }
+  fn load(self, _save: Str) -> List<inputs.Script> { panic("the old loader is never used") }
 }
 
 test "a script is kept if the old module fails" with OldModule = BrokenModule {} {
@@ -52,7 +52,7 @@ CrashingModule is OldModule {
 test "a script is kept if Python dies, and the next is still recovered"
     with OldModule = CrashingModule {} {
   sim.allow_panics(1)
-  outcomes = saves.split("{dance}\nscript Dog\n1 stop\n").scripts.map(script => recover(script))
+  outcomes = inputs.split("{dance}\nscript Dog\n1 stop\n").scripts.map(script => recover(script))
   expect outcomes == [
     kept("{dance}\n", :old_module_crashed),
     Outcome { output: "script Dog\n  stop\n".bytes, notice: none },
@@ -83,7 +83,7 @@ test "blocks are recovered up to 1,000 deep" {
 
 test "a save that's cut off inside a character loses only its last script" {
   save = "script Cat\n1 stop\nscript Dog\n1 do say é".bytes
-  outcomes = saves.split(save[..save.size - 1]).scripts.map(script => recover(script))
+  outcomes = inputs.split(save[..save.size - 1]).scripts.map(script => recover(script))
   expect outcomes[0].notice is none
   expect outcomes[1] == kept(
     concat(["script Dog\n1 do say ", [0xc3]]),

@@ -5,7 +5,7 @@ import ./blocks { Block, outline }
 import ./edits
 import ./nesting { nest }
 import ./old_module { OldModule }
-import ./saves
+import ./inputs
 import ./steps { Step }
 
 fn step_count(blocks: [Block]) -> Int {
@@ -280,7 +280,7 @@ test "what the old module saves is recovered, and the model agrees with it" (see
   var rng = random.new(seed)
   blocks = random_blocks(edit rng, 6, false)
   save = OldModule.flatten(outline("Cat", blocks))
-  steps = saves.split(save).scripts[0].load().steps
+  steps = inputs.split(save).scripts[0].load().steps
   expect steps == flatten(blocks)
   expect OldModule.flatten(outline("Cat", nest(steps))) == save
 }
@@ -288,7 +288,7 @@ test "what the old module saves is recovered, and the model agrees with it" (see
 test "the blocks that are printed are read back as they were" (seed: u64) {
   var rng = random.new(seed)
   blocks = random_blocks(edit rng, 6, false)
-  expect edits.read(saves.split(outline("Cat", blocks)).scripts[0]).blocks == blocks
+  expect edits.read(inputs.split(outline("Cat", blocks)).scripts[0]).blocks == blocks
 }
 
 test "a script with one jump moved is recovered exactly, or not at all" (seed: u64) {

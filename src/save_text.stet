@@ -1,5 +1,5 @@
 // What the bytes of a save mean. Only claims use this, and it shares no code with the loader in
-// saves.stet. A line here includes its line ending.
+// inputs.stet. A line here includes its line ending.
 import ./steps { Step }
 
 // The input without the one UTF-8 byte order mark that it may begin with.
@@ -88,7 +88,9 @@ pub spec fn begins_with_number(text: [u8]) -> Bool {
 }
 
 // Says whether a script has any line after its heading that isn't empty.
-pub spec fn has_body(script: [u8]) -> Bool { script.cut('\n').1 is some(rest) and has_text(rest) }
+pub spec fn has_more_than_heading(script: [u8]) -> Bool {
+  script.cut('\n').1 is some(rest) and has_text(rest)
+}
 
 pub spec fn has_text(text: [u8]) -> Bool {
   if text.starts_with("\n") { return has_text(text[1..]) }

@@ -1,6 +1,6 @@
 // Why the search never has to backtrack: if a range can be read as blocks at all, it can be read in
 // the way that the search chooses.
-import ../flattening { Loop }
+import ../block_steps { Loop }
 import ../steps { Step }
 import ./nestable {
   are_blocks, first_end, is_block, is_forever, is_marked_block, one_block, ranges_join,

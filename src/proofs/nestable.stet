@@ -1,7 +1,7 @@
 // Which ranges of steps can be read as blocks, in any way at all. The search may choose other
 // blocks than the child did, so its proof can't follow theirs. It keeps this true of what's left.
 import ../blocks { Block }
-import ../flattening { Loop, are_laid_out, block_size, is_laid_out, step_count }
+import ../block_steps { Loop, are_laid_out, block_size, is_laid_out, step_count }
 import ../steps { Step }
 
 pub spec fn are_blocks(steps: [Step], start: Int, end: Int, inside: Loop?) -> Bool {

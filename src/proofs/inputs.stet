@@ -1,5 +1,5 @@
 // Lemmas for the claims on `Saved.load`.
-part of saves
+part of inputs
 
 proof fn step_is_utf8(step: Step) {
   claim is_utf8(spelled(step))

@@ -2,7 +2,7 @@ import glue
 import sim
 import ./outcomes { Notice }
 
-fn flattened(text: [u8]) -> Outcome { flatten(Saved { line_number: 1, bytes: text }) }
+fn flattened(text: [u8]) -> Outcome { flatten(ScriptText { line_number: 1, bytes: text }) }
 
 fn printed(text: [u8], notice: Notice? = none) -> Outcome { Outcome { output: text, notice } }
 

@@ -1,27 +1,32 @@
-// Reads a save, in place of the old module's `load`. Each script is loaded by itself, so that a
-// damaged one doesn't take the others with it.
-part proofs/saves
+// Cuts the command's input into scripts, whether it's a save or blocks, and loads a script's steps
+// in place of the old module's `load`. Each script is loaded by itself, so that a damaged one
+// doesn't take the others with it.
+part proofs/inputs
 
 import ./save_text {
-  begins_as_steps, begins_with_number, has_body, has_text, content, contents, spell_out, spelled,
-  heading_indexes, is_empty_line, is_heading, joined, stray_line, tidied, unmarked,
+  begins_as_steps, begins_with_number, has_more_than_heading, has_text, content, contents,
+  spell_out, spelled, heading_indexes, is_empty_line, is_heading, joined, stray_line, tidied,
+  unmarked,
 }
 import ./steps { Label, Step }
 
-const heading = "script "
+pub const heading_prefix = "script "
 const byte_order_mark = "\u{feff}"
 
-pub data Save { preamble: Preamble?, scripts: List<Saved> }
+// All that was read. Its scripts may be steps, blocks or some of each.
+pub data Input { preamble: Preamble?, scripts: List<ScriptText> }
 
 // The text before the first heading, byte for byte, from its first line that isn't empty.
 pub data Preamble { line_number: Size, bytes: List<u8> }
 
-// One script's part of a save, byte for byte, from its heading up to the next one.
-pub data Saved { line_number: Size, bytes: List<u8> } where bytes.starts_with(heading)
+// One script's part of the input, byte for byte, from its heading up to the next one. It may hold
+// steps or blocks, and `form` says which.
+pub data ScriptText { line_number: Size, bytes: List<u8> } where bytes.starts_with(heading_prefix)
 
 // What a script is written as, going by its first line after the heading that isn't empty.
 pub type Form = heading_only | steps | blocks
 
+// A script whose steps have been loaded.
 pub data Script { name: Label, steps: List<Step> }
 
 // There's text on this line, and no heading anywhere.
@@ -47,7 +52,7 @@ pub fn without_line_end(line: [u8]) -> [u8] {
 
 // Says whether each script has the lines from its own line number up to the next script's, or to
 // the end.
-spec fn are_cut_from(scripts: [Saved], lines: [[u8]]) -> Bool {
+spec fn are_cut_from(scripts: [ScriptText], lines: [[u8]]) -> Bool {
   every at, script in scripts {
     start = script.line_number - 1
     end = if at + 1 < scripts.size { scripts[at + 1].line_number - 1 } else { lines.size }
@@ -55,13 +60,13 @@ spec fn are_cut_from(scripts: [Saved], lines: [[u8]]) -> Bool {
   }
 }
 
-pub fn split(input: [u8]) -> Save {
-  spec save_lines = unmarked(input).split_inclusive('\n')
-  spec skipped = save_lines.find_where(line => not is_empty_line(line)) else save_lines.size
-  spec first_heading = save_lines.find_where(line => is_heading(line))
+pub fn split(input: [u8]) -> Input {
+  spec input_lines = unmarked(input).split_inclusive('\n')
+  spec skipped = input_lines.find_where(line => not is_empty_line(line)) else input_lines.size
+  spec first_heading = input_lines.find_where(line => is_heading(line))
 
-  // A save is refused only if it has text but no heading, and its first text is named.
-  claim if first_heading is none and stray_line(save_lines) is some(index) {
+  // An input is refused only if it has text but no heading, and its first text is named.
+  claim if first_heading is none and stray_line(input_lines) is some(index) {
     fails NotASave { line_number: index + 1 }
   } else {
     succeeds
@@ -69,12 +74,12 @@ pub fn split(input: [u8]) -> Save {
 
   // There's a preamble just when there's text before the first heading, and it runs up to that.
   claim if succeeds {
-    match stray_line(save_lines) {
+    match stray_line(input_lines) {
       some(index) => {
         result.preamble is some(text)
           and text.line_number == index + 1
           and first_heading is some(end)
-          and text.bytes == joined(save_lines[index..end])
+          and text.bytes == joined(input_lines[index..end])
       }
       none => result.preamble is none
     }
@@ -82,42 +87,42 @@ pub fn split(input: [u8]) -> Save {
 
   // There's a script for each heading, which has that line and all that follow up to the next one.
   claim if succeeds {
-    result.scripts.map(script => script.line_number - 1) == heading_indexes(save_lines)
-      and are_cut_from(result.scripts, save_lines)
+    result.scripts.map(script => script.line_number - 1) == heading_indexes(input_lines)
+      and are_cut_from(result.scripts, input_lines)
   }
 
-  // The parts add up to the whole save, apart from a mark and any empty lines at its start.
+  // The parts add up to the whole input, apart from a mark and any empty lines at its start.
   claim if succeeds {
-    joined(save_lines[..skipped])
+    joined(input_lines[..skipped])
         + (result.preamble?.bytes else [])
         + result.scripts.flat_map(script => script.bytes)
       == unmarked(input)
   }
 
-  save = input.strip_prefix(byte_order_mark) else input
-  prove save == unmarked(input)
-  lines = save.split_inclusive('\n')
-  prove lines.flat_map(line => line) == save
+  rest = input.strip_prefix(byte_order_mark) else input
+  prove rest == unmarked(input)
+  lines = rest.split_inclusive('\n')
+  prove lines.flat_map(line => line) == rest
   preamble = preamble_in(lines)
-  Save { preamble, scripts: scripts_in(lines) }
+  Input { preamble, scripts: scripts_in(lines) }
 }
 
 fn preamble_in(lines: [[u8]]) -> Preamble? {
   start = try lines.find_where(line => not without_line_end(line).is_empty())
-  end = lines.find_where(line => line.starts_with(heading))
+  end = lines.find_where(line => line.starts_with(heading_prefix))
     else fail NotASave { line_number: start + 1 }
   if start == end { return none }
 
   Preamble { line_number: start + 1, bytes: lines[start..end].flat_map(line => copy line) }
 }
 
-fn scripts_in(lines: [[u8]]) -> List<Saved> {
+fn scripts_in(lines: [[u8]]) -> List<ScriptText> {
   spec first = lines.find_where(line => is_heading(line)) else lines.size
   claim result.map(script => script.line_number - 1) == heading_indexes(lines)
   claim are_cut_from(result, lines)
   claim joined(lines[..first]) + result.flat_map(script => script.bytes) == joined(lines)
 
-  var scripts = List<Saved>()
+  var scripts = List<ScriptText>()
   for index, line in lines {
     invariant scripts.is_empty() == (index <= first)
     invariant scripts.map(script => script.line_number - 1)
@@ -126,8 +131,8 @@ fn scripts_in(lines: [[u8]]) -> List<Saved> {
     invariant joined(lines[..min(first, index)]) + scripts.flat_map(script => script.bytes)
       == joined(lines[..index])
 
-    if line.starts_with(heading) {
-      scripts.push(Saved { line_number: index + 1, bytes: line })
+    if line.starts_with(heading_prefix) {
+      scripts.push(ScriptText { line_number: index + 1, bytes: line })
     } else if edit scripts.last() is some(script) {
       script.bytes.extend(line)
     }
@@ -136,11 +141,11 @@ fn scripts_in(lines: [[u8]]) -> List<Saved> {
   scripts
 }
 
-// Returns the lines that aren't empty, each with its number in the save.
-fn Saved.lines(self) -> List<(Int, Str)> {
-  spec saved_lines = @bytes.split_inclusive('\n')
-  claim succeeds == contents(saved_lines).all(text => is_utf8(text))
-  claim if succeeds { result.map(line => line.1.bytes) == contents(saved_lines) }
+// Returns the lines that aren't empty, each with its number in the input.
+fn ScriptText.lines(self) -> List<(Int, Str)> {
+  spec own_lines = @bytes.split_inclusive('\n')
+  claim succeeds == contents(own_lines).all(text => is_utf8(text))
+  claim if succeeds { result.map(line => line.1.bytes) == contents(own_lines) }
 
   var lines = List<(Int, Str)>()
   for index, line in @bytes.split_inclusive('\n') {
@@ -153,7 +158,7 @@ fn Saved.lines(self) -> List<(Int, Str)> {
 }
 
 // Returns the script as the old module writes it, which is with no CR and no empty lines.
-pub fn Saved.as_written(self) -> Text {
+pub fn ScriptText.as_written(self) -> Text {
   spec texts = contents(@bytes.split_inclusive('\n'))
   claim succeeds == texts.all(text => is_utf8(text))
   claim if succeeds { result == tidied(@bytes.split_inclusive('\n')) }
@@ -169,7 +174,7 @@ pub fn Saved.as_written(self) -> Text {
 }
 
 // Returns the name for a message, even if the script is damaged.
-pub fn Saved.name(self) -> Text {
+pub fn ScriptText.name(self) -> Text {
   // It's the rest of the heading, if that's UTF-8.
   claim if @bytes.split_inclusive('\n').first() is some(line)
       and is_heading(line)
@@ -177,18 +182,18 @@ pub fn Saved.name(self) -> Text {
     "script " + result == content(line)
   }
 
-  without_line_end(@bytes.cut('\n').0).utf8_lossy().trim_prefix(heading)
+  without_line_end(@bytes.cut('\n').0).utf8_lossy().trim_prefix(heading_prefix)
 }
 
 // This runs outside the script's own task, so it mustn't need memory for a list of the lines.
-pub fn Saved.form(self) -> Form {
+pub fn ScriptText.form(self) -> Form {
   claim (result is :steps) == begins_as_steps(@bytes)
-  claim (result is :heading_only) == not has_body(@bytes)
+  claim (result is :heading_only) == not has_more_than_heading(@bytes)
 
   var rest = @bytes.cut('\n').1 else return :heading_only
   while (rest.strip_prefix("\n") else rest.strip_prefix("\r\n")) is some(later) {
     invariant begins_with_number(rest) == begins_as_steps(@bytes)
-    invariant has_text(rest) == has_body(@bytes)
+    invariant has_text(rest) == has_more_than_heading(@bytes)
 
     rest = later
   }
@@ -202,21 +207,21 @@ pub fn Saved.form(self) -> Form {
 
 // Says whether the bytes are this script as the old module writes it, apart from line endings and
 // empty lines.
-pub spec fn Saved.holds(self, script: Script) -> Bool {
+pub spec fn ScriptText.holds(self, script: Script) -> Bool {
   spell_out(contents(@bytes.split_inclusive('\n')), script.name, script.steps)
 }
 
-pub fn Saved.load(self) -> Script {
+pub fn ScriptText.load(self) -> Script {
   // What's loaded is what the bytes spell out, and whatever they spell out is loaded.
   claim if succeeds { @holds(result) }
   claim every script: Script {
     if @holds(script) { succeeds and result == script }
   }
 
-  spec saved_lines = @bytes.split_inclusive('\n')
-  spec texts = contents(saved_lines)
-  prove saved_lines.size > 0 and is_heading(saved_lines[0])
-  prove texts.size > 0 and texts[0] == content(saved_lines[0])
+  spec own_lines = @bytes.split_inclusive('\n')
+  spec texts = contents(own_lines)
+  prove own_lines.size > 0 and is_heading(own_lines[0])
+  prove texts.size > 0 and texts[0] == content(own_lines[0])
   prove every script: Script {
     if @holds(script) { texts.all(text => is_utf8(text)) }
   } by {

@@ -68,23 +68,23 @@ test "splitting a save loses nothing" (pieces: List<Text>) {
 test "a save is cut before each heading and nowhere else" {
   first = "script a\r\n1 do script b\n script c\nscript\n\rscript d\n\n"
   expect split("\n\r\n{first}script \nscript e").scripts == [
-    Saved { line_number: 3, bytes: first.bytes },
-    Saved { line_number: 9, bytes: "script \n".bytes },
-    Saved { line_number: 10, bytes: "script e".bytes },
+    ScriptText { line_number: 3, bytes: first.bytes },
+    ScriptText { line_number: 9, bytes: "script \n".bytes },
+    ScriptText { line_number: 10, bytes: "script e".bytes },
   ]
 }
 
 test "a mark and empty lines alone are an empty save" {
   expect split(each("", "\u{feff}") + each("", "\n", "\r", "\n\r\n\r"))
-    == Save { preamble: none, scripts: [] }
+    == Input { preamble: none, scripts: [] }
 }
 
 test "any other bytes before the first script are a preamble, or else no save" {
   line: [u8] = each(" ", "\r\r", "script", "\u{feff}script a", [0xef, 0xbb], [0xff, 0])
   text = concat([line, "\r\n\n"])
-  expect split(concat(["\r\n", text, "script b\n"])) == Save {
+  expect split(concat(["\r\n", text, "script b\n"])) == Input {
     preamble: Preamble { line_number: 2, bytes: text },
-    scripts: [Saved { line_number: 4, bytes: "script b\n".bytes }],
+    scripts: [ScriptText { line_number: 4, bytes: "script b\n".bytes }],
   }
 
   expect split(concat(["\r\n", text])) fails NotASave { line_number: 2 }
@@ -96,7 +96,7 @@ test "only one whole mark is skipped, and only at the very start" {
 
   two_saves = "script a\n\u{feff}script b\n"
   expect split("\u{feff}{two_saves}")
-    == Save { preamble: none, scripts: [Saved { line_number: 1, bytes: two_saves.bytes }] }
+    == Input { preamble: none, scripts: [ScriptText { line_number: 1, bytes: two_saves.bytes }] }
 }
 
 test "the text that's checked differs from the save only in its line endings and empty lines" {
