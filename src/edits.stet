@@ -4,9 +4,9 @@ part proofs/edits
 import ./block_lines { Line }
 import ./block_text { are_written, block_height, is_written, line_count, write_out }
 import ./blocks { Block }
+import ./inputs { ScriptText }
 import ./nesting { max_nesting }
 import ./save_text { content }
-import ./inputs { ScriptText }
 import ./steps { Label }
 
 pub data Edited { name: Label, blocks: List<Block> }

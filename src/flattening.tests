@@ -1,6 +1,5 @@
 import glue
 import sim
-import ./outcomes { Notice }
 
 fn flattened(text: [u8]) -> Outcome { flatten(ScriptText { line_number: 1, bytes: text }) }
 

@@ -10,23 +10,24 @@ import io
 import system
 import ./blocks
 import ./edits
+import ./flattening
+import ./inputs { Preamble, Input, ScriptText }
+import ./isolation
 import ./nesting
 import ./old_module { OldModule }
 import ./outcomes { Outcome }
 import ./output_file { standard_error, standard_input, standard_output }
 import ./recovery
 import ./save_text { begins_as_steps, has_more_than_heading }
-import ./inputs { Preamble, Input, ScriptText }
-import ./flattening
 
 // Whatever is done to recover or flatten a script is done in a task that can be stopped by itself,
 // so that running out of memory there can't take the other scripts with it.
-claim before ScriptText.load(_) inside recovery.in_own_task { true }
-claim before ScriptText.as_written(_) inside recovery.in_own_task { true }
-claim before edits.read(_) inside recovery.in_own_task { true }
-claim before nesting.nest(_) inside recovery.in_own_task { true }
-claim before blocks.outline(_, _) inside recovery.in_own_task { true }
-claim before OldModule.flatten(_) inside recovery.in_own_task { true }
+claim before ScriptText.load(_) inside isolation.in_own_task { true }
+claim before ScriptText.as_written(_) inside isolation.in_own_task { true }
+claim before edits.read(_) inside isolation.in_own_task { true }
+claim before nesting.nest(_) inside isolation.in_own_task { true }
+claim before blocks.outline(_, _) inside isolation.in_own_task { true }
+claim before OldModule.flatten(_) inside isolation.in_own_task { true }
 
 // Turns the steps and jumps in an early save back into blocks.
 data Options {
@@ -143,7 +144,7 @@ fn print_scripts(
     print(outcome.output, add)
     if outcome.notice is some(notice) {
       place = "line {script.line_number}: \"{script.name()}\""
-      exit: Exit = if outcome.problem() is none { :none_kept } else { :some_kept }
+      exit: Exit = if outcome.is_kept() { :some_kept } else { :none_kept }
       printed.code = max(printed.code, report(exit, "{place} {notice.wording()}"))
     } else if script.form() is not :heading_only {
       printed.has_any_body_passed = true

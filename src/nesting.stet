@@ -9,11 +9,11 @@
 //   forever A           TOP: A  jump(TOP)  EXIT:
 //   leave loop          jump(EXIT), of the innermost loop
 //   next turn           jump(TOP), of the innermost loop
-import ./blocks { Block }
 import ./block_steps {
   Loop, actions_in_block, actions_in_blocks, actions_in_steps, are_laid_out, block_size,
   flattens_to, is_laid_out, step_count,
 }
+import ./blocks { Block }
 import ./proofs/choices {
   can_end_else, closes_loop, is_nestable, is_safe_start, is_sealed, seems_to_have_else,
   starts_with_marked_block,

@@ -1,6 +1,6 @@
 import ./blocks { outline }
-import ./old_module { OldModule }
 import ./inputs
+import ./old_module { OldModule }
 
 fn old_flatten(blocks: [Block]) -> List<Step> {
   inputs.split(OldModule.flatten(outline("Cat", blocks))).scripts[0].load().steps

@@ -1,14 +1,13 @@
 // Decides what's printed for each script: blocks that the old module has checked, or the script
 // as it was saved.
-import glue
-import tasks
-import ./blocks { Block }
 import ./block_steps { actions_in_blocks, actions_in_steps, flattens_to }
+import ./blocks { Block }
+import ./inputs { Damaged, Script, ScriptText }
+import ./isolation { was_stopped }
 import ./nesting { Tangled }
 import ./old_module { OldModule }
-import ./outcomes { Outcome, Problem }
+import ./outcomes { Mishap, Notice, Outcome }
 import ./save_text { tidied }
-import ./inputs { Damaged, ScriptText, Script }
 
 pub fn recover(saved: ScriptText) -> Outcome {
   // A script that isn't recovered is kept as steps, byte for byte.
@@ -35,26 +34,25 @@ pub fn recover(saved: ScriptText) -> Outcome {
   }
 
   // The reason that's given for keeping a script is what really went wrong with it.
-  claim result.problem() is not some(:mistaken(_) | :not_reopened)
-  claim if result.problem() is some(:damaged(damaged)) { saved.load() fails damaged }
-  claim if result.problem() is some(:tangled(tangled)) {
+  claim if result.steps_problem() is some(:damaged(damaged)) { saved.load() fails damaged }
+  claim if result.steps_problem() is some(:tangled(tangled)) {
     nesting.nest(saved.load().steps) fails Tangled { at: tangled.at }
   }
 
-  claim if result.problem() is some(:too_deep) { nesting.nest(saved.load().steps) fails TooDeep {} }
-  claim if result.problem() is some(:different_steps) {
+  claim if result.steps_problem() is some(:recovered_too_deep) {
+    nesting.nest(saved.load().steps) fails TooDeep {}
+  }
+
+  claim if result.steps_problem() is some(:different_steps) {
     any OldModule.flatten(_) returned flattened {
       flattened != tidied(saved.bytes.split_inclusive('\n'))
     }
   }
 
-  claim if result.problem() is some(:old_module_failed(error)) { OldModule.flatten failed error }
-  claim if result.problem() is some(:out_of_memory) {
-    in_own_task failed tasks.StopReport { reason: :memory, .. }
-  }
-
-  claim if result.problem() is some(:old_module_crashed) {
-    in_own_task failed tasks.StopReport { .. }
+  claim match result.steps_problem() {
+    some(:mishap(:old_module_failed(error))) => OldModule.flatten failed error
+    some(:mishap(mishap)) => was_stopped(mishap)
+    else => true
   }
 
   // The old module is only asked about this script's own blocks, so its answer is about those.
@@ -72,49 +70,34 @@ pub fn recover(saved: ScriptText) -> Outcome {
   claim every script: Script {
     every built: List<Block> {
       if saved.holds(script) and flattens_to(built, script.steps) {
-        result.problem() is not some(:damaged(_) | :tangled(_))
-          and (script.steps.size > 1000 or result.problem() is not some(:too_deep))
+        result.steps_problem() is not some(:damaged(_) | :tangled(_))
+          and (script.steps.size > 1000 or result.steps_problem() is not some(:recovered_too_deep))
       }
     }
   }
 
-  outline = attempt(() => checked_outline(saved)) catch problem {
-    return Outcome { output: saved.bytes, notice: :kept_as_steps(problem) }
+  outline = isolation.attempt(() => checked_outline(saved), Mishap.steps_notice) catch notice {
+    return Outcome { output: saved.bytes, notice }
   }
 
   Outcome { output: outline.bytes, notice: none }
 }
 
-// Does some work on one script. If that's stopped, it fails with the reason to report.
-pub fn attempt<R: Copy + Owned>(work: concurrent fn() -> R fails Problem) -> R {
-  in_own_task(work) catch tasks.StopReport(stop) {
-    // No call but the old module's can panic.
-    fail if stop.reason is :memory { Problem.out_of_memory } else { Problem.old_module_crashed }
-  }
-}
-
-// A script's blocks can take far more memory than its steps, and if Python dies, the call panics.
-// Either one stops only this task, and the next call starts a new Python if it has to. Claims name
-// this function, since they can't name `tasks.isolated`.
-fn in_own_task<R: Copy + Owned>(work: concurrent fn() -> R fails Problem) -> R {
-  tasks.isolated(work)
-}
-
 fn checked_outline(saved: ScriptText) -> Text {
-  script = saved.load() catch damaged { fail Problem.damaged(damaged) }
+  script = saved.load() catch damaged { fail Notice.kept_as_steps(:damaged(damaged)) }
   nested = nesting.nest(script.steps) catch e {
     fail match e {
-      Tangled(tangled) => Problem.tangled(tangled)
-      TooDeep(_) => Problem.too_deep
+      Tangled(tangled) => Notice.kept_as_steps(:tangled(tangled))
+      TooDeep(_) => Notice.kept_as_steps(:recovered_too_deep)
     }
   }
 
   // This compares the text that's printed with the text that was saved, so it also checks the
   // loading and the printing.
   outline = blocks.outline(script.name, nested)
-  original = saved.as_written() catch damaged { fail Problem.damaged(damaged) }
-  flattened = OldModule.flatten(outline) catch e { fail Problem.old_module_failed(e) }
-  if flattened != original { fail Problem.different_steps }
+  original = saved.as_written() catch damaged { fail Notice.kept_as_steps(:damaged(damaged)) }
+  flattened = OldModule.flatten(outline) catch e { fail Mishap.old_module_failed(e) }
+  if flattened != original { fail Notice.kept_as_steps(:different_steps) }
 
   outline
 }

@@ -1,8 +1,10 @@
+import glue
 import sim
+import ./outcomes { StepsProblem }
 
 fn saved(text: [u8]) -> ScriptText { ScriptText { line_number: 1, bytes: text } }
 
-fn kept(text: [u8], problem: Problem) -> Outcome {
+fn kept(text: [u8], problem: StepsProblem) -> Outcome {
   Outcome { output: text, notice: :kept_as_steps(problem) }
 }
 
@@ -35,7 +37,7 @@ BrokenModule is OldModule {
 
 test "a script is kept if the old module fails" with OldModule = BrokenModule {} {
   expect recover(saved(dance))
-    == kept(dance, :old_module_failed(glue.LibraryError { message: "oops" }))
+    == kept(dance, :mishap(:old_module_failed(glue.LibraryError { message: "oops" })))
 }
 
 type CrashingModule {}
@@ -54,10 +56,10 @@ test "a script is kept if Python dies, and the next is still recovered"
   sim.allow_panics(1)
   outcomes = inputs.split("{dance}\nscript Dog\n1 stop\n").scripts.map(script => recover(script))
   expect outcomes == [
-    kept("{dance}\n", :old_module_crashed),
+    kept("{dance}\n", :mishap(:old_module_crashed)),
     Outcome { output: "script Dog\n  stop\n".bytes, notice: none },
   ]
-  expect outcomes[0].problem()?.explanation()
+  expect outcomes[0].steps_problem()?.explanation()
     == "the old module crashed while it flattened its blocks"
 }
 
@@ -78,7 +80,7 @@ fn nested_choices(depth: Int) -> Text {
 
 test "blocks are recovered up to 1,000 deep" {
   expect recover(saved(nested_choices(1000))).notice is none
-  expect recover(saved(nested_choices(1001))) == kept(nested_choices(1001), :too_deep)
+  expect recover(saved(nested_choices(1001))) == kept(nested_choices(1001), :recovered_too_deep)
 }
 
 test "a save that's cut off inside a character loses only its last script" {
@@ -91,7 +93,7 @@ test "a save that's cut off inside a character loses only its last script" {
   )
 }
 
-fn reason(text: [u8]) -> Text? { recover(saved(text)).problem()?.explanation() }
+fn reason(text: [u8]) -> Text? { recover(saved(text)).steps_problem()?.explanation() }
 
 test "each reason for keeping a script is put into its own words" {
   expect reason(concat(["script a\n\n1 do ", [0xff]])) == "its text isn't UTF-8, on line 3"

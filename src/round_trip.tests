@@ -3,9 +3,9 @@
 import random
 import ./blocks { Block, outline }
 import ./edits
+import ./inputs
 import ./nesting { nest }
 import ./old_module { OldModule }
-import ./inputs
 import ./steps { Step }
 
 fn step_count(blocks: [Block]) -> Int {
