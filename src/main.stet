@@ -15,7 +15,7 @@ import ./inputs { Preamble, Input, ScriptText }
 import ./isolation
 import ./nesting
 import ./old_module { OldModule }
-import ./outcomes { Outcome }
+import ./outcomes { Notice, Outcome }
 import ./output_file { standard_error, standard_input, standard_output }
 import ./recovery
 import ./save_text { begins_as_steps, has_more_than_heading }
@@ -47,19 +47,25 @@ table Exit    | code: u8 {
   output_lost | 3
 }
 
-// How printing a save went. A body has passed if a script with more than a heading got no notice,
-// which in recovery means that a block came back.
-data Printed { code: u8, has_any_body_passed: Bool }
+// What became of the parts of an input, taken together.
+data Summary {
+  has_kept_part: Bool = false,      // a script was kept, or text before the first
+  has_passed_script: Bool = false,  // a script with more than a heading wasn't kept
+}
+
+fn Summary.exit(self) -> Exit {
+  if @has_kept_part { :some_kept } else { :none_kept }
+}
 
 // Recovery was given blocks, and got none back, so its result mustn't replace a file.
 type NeedsFlatten {}
 
-fn report(exit: Exit, message: Str) -> u8 {
+fn report(message: Str) {
   // The message is logged once, with its control characters escaped.
-  claim io.report.calls.size == 1
-  claim before io.report(_, line) { line == "unflatten: {system.unquoted_line(message)}" }
+  claim Log.line.calls.size == 1
+  claim before Log.line(line) { line == "unflatten: {system.unquoted_line(message)}" }
 
-  io.report(exit.code, "unflatten: {system.unquoted_line(message)}")
+  Log.line("unflatten: {system.unquoted_line(message)}")
 }
 
 fn convert(script: ScriptText, direction: Direction) -> Outcome {
@@ -76,15 +82,17 @@ fn convert(script: ScriptText, direction: Direction) -> Outcome {
 
 spec fn notice_count() -> Int { convert.calls.count(call => call.result?.notice is not none) }
 
-spec fn is_any_kept() -> Bool {
-  any convert returned outcome {
-    outcome.notice is some(:kept_as_steps(_) | :kept_as_blocks(_))
-  }
+spec fn says_kept(notice: Notice?) -> Bool {
+  notice is some(:kept_as_steps(_) | :kept_as_blocks(_))
 }
 
-spec fn has_any_body_passed() -> Bool {
+spec fn is_any_kept() -> Bool {
+  any convert returned outcome { says_kept(outcome.notice) }
+}
+
+spec fn did_any_pass() -> Bool {
   any convert(script) returned outcome {
-    outcome.notice is none and has_more_than_heading(script.bytes)
+    not says_kept(outcome.notice) and has_more_than_heading(script.bytes)
   }
 }
 
@@ -102,7 +110,7 @@ fn print_scripts(
   scripts: [ScriptText],
   direction: Direction,
   add: fn([u8]) fails io.Error,
-) -> Printed {
+) -> Summary {
   claim before convert(_, chosen) { chosen == direction }
 
   // Each write is the outcome of the next script in order, and no script is left out.
@@ -118,61 +126,58 @@ fn print_scripts(
   claim fails == (print failed _)
 
   // A report has the line, name and notice of the script that was just printed, and isn't repeated.
-  claim before report(_, message) {
+  claim before report(message) {
     last convert(script) returned outcome
       and outcome.notice is some(notice)
       and report.calls.size + 1 == notice_count()
       and message == "line {script.line_number}: \"{script.name()}\" " + notice.wording()
   }
 
-  // There's a report for each notice, and the exit code says whether any script was kept.
+  // There's a report for each notice, and the summary is true to the outcomes.
   claim if succeeds { report.calls.size == notice_count() }
-  claim if succeeds {
-    result.code == if is_any_kept() { 1 } else { 0 }
-  }
+  claim if succeeds { result.has_kept_part == is_any_kept() }
+  claim if succeeds { result.has_passed_script == did_any_pass() }
 
-  claim if succeeds { result.code <= 1 }
-  claim if succeeds { result.has_any_body_passed == has_any_body_passed() }
-
-  var printed = Printed { code: Exit.none_kept.code, has_any_body_passed: false }
+  var summary = Summary {}
   for index, script in scripts {
     invariant print.calls.size == index
     invariant report.calls.size == notice_count()
-    invariant printed.has_any_body_passed == has_any_body_passed()
+    invariant summary.has_kept_part == is_any_kept()
+    invariant summary.has_passed_script == did_any_pass()
 
     outcome = convert(script, direction)
     print(outcome.output, add)
     if outcome.notice is some(notice) {
       place = "line {script.line_number}: \"{script.name()}\""
-      exit: Exit = if outcome.is_kept() { :some_kept } else { :none_kept }
-      printed.code = max(printed.code, report(exit, "{place} {notice.wording()}"))
+      report("{place} {notice.wording()}")
+    }
+
+    if outcome.is_kept() {
+      summary.has_kept_part = true
     } else if script.form() is not :heading_only {
-      printed.has_any_body_passed = true
+      summary.has_passed_script = true
     }
   }
 
-  printed
+  summary
 }
 
-fn print_preamble(preamble: Preamble, add: fn([u8]) fails io.Error) -> u8 {
+fn print_preamble(preamble: Preamble, add: fn([u8]) fails io.Error) {
   // It's printed once, byte for byte, and then reported once with its line, unless output is lost.
   claim print.calls.size == 1
   claim before print(output) { output == preamble.bytes }
   claim fails == (print failed _)
   claim report.calls.size == if succeeds { 1 } else { 0 }
-  claim before report(_, message) {
+  claim before report(message) {
     message == "line {preamble.line_number}: the text before the first script is kept as it is"
   }
 
-  claim if succeeds { result == 1 }
-
   print(preamble.bytes, add)
-  place = "line {preamble.line_number}"
-  report(:some_kept, "{place}: the text before the first script is kept as it is")
+  report("line {preamble.line_number}: the text before the first script is kept as it is")
 }
 
 // Prints any preamble and then the scripts.
-fn print_save(save: Input, direction: Direction, add: fn([u8]) fails io.Error) -> Printed {
+fn print_save(save: Input, direction: Direction, add: fn([u8]) fails io.Error) -> Summary {
   claim never uses print except [print_preamble, print_scripts]
   claim never uses Log except [print_preamble, print_scripts]
 
@@ -187,21 +192,16 @@ fn print_save(save: Input, direction: Direction, add: fn([u8]) fails io.Error) -
   claim fails == (print_preamble failed _ or print_scripts failed _)
   claim every print_scripts returned scripts {
     succeeds
-      and result.code == (if save.preamble is none { scripts.code } else { 1 })
-      and result.has_any_body_passed == scripts.has_any_body_passed
+      and result.has_kept_part == (scripts.has_kept_part or save.preamble is not none)
+      and result.has_passed_script == scripts.has_passed_script
   }
 
-  code = if save.preamble is some(preamble) {
-    print_preamble(preamble, add)
-  } else {
-    Exit.none_kept.code
-  }
-
-  printed = print_scripts(save.scripts, direction, add)
-  Printed { ..printed, code: max(code, printed.code) }
+  if save.preamble is some(preamble) { print_preamble(preamble, add) }
+  summary = print_scripts(save.scripts, direction, add)
+  Summary { ..summary, has_kept_part: summary.has_kept_part or save.preamble is not none }
 }
 
-fn print_to_stdout(save: Input, direction: Direction) -> u8 {
+fn print_to_stdout(save: Input, direction: Direction) -> Exit {
   // Each part is written once and unchanged, and it's lost just when that write fails.
   claim print.calls.size == io.write_stdout.calls.size
   claim before io.write_stdout(output) {
@@ -211,19 +211,20 @@ fn print_to_stdout(save: Input, direction: Direction) -> u8 {
 
   claim (print failed _) == (io.write_stdout failed _)
 
-  print_save(save, direction, output => io.write_stdout(output)).code catch e {
-    report(:output_lost, "the output is incomplete: {e}")
+  print_save(save, direction, output => io.write_stdout(output)).exit() catch e {
+    report("the output is incomplete: {e}")
+    :output_lost
   }
 }
 
 // Blocks can be far larger than their save, so they aren't gathered in memory. The file is still
 // only replaced once they've all been added.
-fn recover_to_file(save: Input, file: Path) -> u8 {
+fn recover_to_file(save: Input, file: Path) -> Exit {
   // The file is replaced whatever was kept, but not if any of the result was lost.
   claim output_file.write.calls.size == 1
   claim fails == (output_file.write failed _)
   claim if succeeds {
-    any print_save returned printed { result == printed.code }
+    any print_save returned summary { result == summary.exit() }
   }
 
   // Nor is it if no block came back and some script is already blocks. Nothing else holds it back.
@@ -231,29 +232,28 @@ fn recover_to_file(save: Input, file: Path) -> u8 {
     == (print_save returned _
       and output_file.is_replaced returned true
       and has_blocks(save)
-      and not has_any_body_passed())
+      and not did_any_pass())
 
   claim output_file.is_replaced.calls.size == 1
   claim before output_file.is_replaced(asked) { identical(asked, file) }
 
   would_replace_with_blocks =
     output_file.is_replaced(file) and save.scripts.any(script => script.form() is :blocks)
-  var code = Exit.none_kept.code
+  var summary = Summary {}
   output_file.write(file, add => {
-    printed = print_save(save, :to_blocks, add)
-    if would_replace_with_blocks and not printed.has_any_body_passed { fail NeedsFlatten {} }
-    code = printed.code
+    summary = print_save(save, :to_blocks, add)
+    if would_replace_with_blocks and not summary.has_passed_script { fail NeedsFlatten {} }
   })
 
-  code
+  summary.exit()
 }
 
 // The steps are held back until every script has passed, since a pipe couldn't give them back.
-fn flatten_to_file(save: Input, file: Path, name: Str) -> u8 {
+fn flatten_to_file(save: Input, file: Path, name: Str) -> Exit {
   // The file isn't touched until every script has passed, and then it is.
-  claim before output_file.write(_) { print_save returned Printed { code: 0, .. } }
+  claim before output_file.write(_) { print_save returned Summary { has_kept_part: false, .. } }
   claim output_file.write.calls.size
-    == if print_save returned Printed { code: 0, .. } { 1 } else { 0 }
+    == if print_save returned Summary { has_kept_part: false, .. } { 1 } else { 0 }
   claim fails == (output_file.write failed _)
 
   // No file is ever written that has a kept script in it, or text before the first.
@@ -262,21 +262,25 @@ fn flatten_to_file(save: Input, file: Path, name: Str) -> u8 {
   }
 
   // Otherwise the last report says so.
-  claim after print_save returned Printed { code: 1, .. } {
-    last report(_, "\"{name}\" wasn't written") returned _
+  claim after print_save returned Summary { has_kept_part: true, .. } {
+    last report("\"{name}\" wasn't written") returned _
   }
 
   var steps = List<u8>()
-  code = print_save(save, :to_steps, output => steps.extend(output)).code
-  if code != Exit.none_kept.code { return report(:some_kept, "\"{name}\" wasn't written") }
+  summary = print_save(save, :to_steps, output => steps.extend(output))
+  if summary.has_kept_part {
+    report("\"{name}\" wasn't written")
+    return :some_kept
+  }
 
   output_file.write(file, add => add(steps))
-  code
+  :none_kept
 }
 
-fn print_to_file(save: Input, direction: Direction, file: cli.File) -> u8 {
+fn print_to_file(save: Input, direction: Direction, file: cli.File) -> Exit {
   if save.scripts.is_empty() {
-    return report(:refused, "\"{file.text()}\" wasn't written: there are no scripts")
+    report("\"{file.text()}\" wasn't written: there are no scripts")
+    return :refused
   }
 
   match direction {
@@ -284,9 +288,14 @@ fn print_to_file(save: Input, direction: Direction, file: cli.File) -> u8 {
     :to_steps => flatten_to_file(save, file.path(), file.text())
   } catch e {
     match e {
-      NeedsFlatten(_) =>
-        report(:some_kept, "\"{file.text()}\" wasn't written: blocks need --flatten")
-      io.Error(error) => report(:output_lost, "\"{file.text()}\" can't be written: {error.reason}")
+      NeedsFlatten(_) => {
+        report("\"{file.text()}\" wasn't written: blocks need --flatten")
+        :some_kept
+      }
+      io.Error(error) => {
+        report("\"{file.text()}\" can't be written: {error.reason}")
+        :output_lost
+      }
     }
   }
 }
@@ -385,7 +394,7 @@ fn main() -> u8 {
 
   claim before output_file.write(_) {
     last cli.read<Options> returned options
-      and (print_save returned Printed { code: 0, .. } or not options.flatten)
+      and (print_save returned Summary { has_kept_part: false, .. } or not options.flatten)
   }
 
   // What's read is the file that was named, or else standard input, however long it is.
@@ -420,7 +429,10 @@ fn main() -> u8 {
     or output_file.write failed _
 
   // The exit code says how it went.
-  claim output_file.write failed _ or every print_save returned printed { result == printed.code }
+  claim output_file.write failed _ or every print_save returned summary {
+    result == if summary.has_kept_part { 1 } else { 0 }
+  }
+
   claim if print_save failed _ or output_file.write failed _ {
     result == if needs_flatten() { 1 } else { 3 }
   }
@@ -436,6 +448,10 @@ fn main() -> u8 {
   }
 
   options = cli.read<Options>("unflatten") catch e { return cli.report(e) }
+  run(options).code
+}
+
+fn run(options: Options) -> Exit {
   path = if options.save is some(save) { save.path() } else { none }
   input = path else standard_input
   output = options.output?.file()
@@ -446,21 +462,28 @@ fn main() -> u8 {
       or (output is some(file)
         and output_file.is_replaced(file.path())
         and leads_to(standard_error, file.path())) {
-    return Exit.refused.code
+    return :refused
   }
 
   if leads_to(standard_output, input) or (output is some(file) and leads_to(file.path(), input)) {
-    return report(:refused, "the output would go into the save itself")
+    report("the output would go into the save itself")
+    return :refused
   }
 
   if output is some(file) and output_file.would_remove(file.path(), input) {
     why = "that would remove the save, which an earlier run left behind"
-    return report(:refused, "\"{file.text()}\" wasn't written: {why}")
+    report("\"{file.text()}\" wasn't written: {why}")
+    return :refused
   }
 
-  bytes = io.reader_or_stdin(path).read_all() catch e { return report(:refused, "{e}") }
+  bytes = io.reader_or_stdin(path).read_all() catch e {
+    report("{e}")
+    return :refused
+  }
+
   save = inputs.split(bytes) catch e {
-    return report(:refused, "line {e.line_number}: a save has to begin with \"script NAME\"")
+    report("line {e.line_number}: a save has to begin with \"script NAME\"")
+    return :refused
   }
 
   direction: Direction = if options.flatten { :to_steps } else { :to_blocks }
