@@ -9,15 +9,14 @@ import file_details
 import io
 import system
 import ./blocks
+import ./conversion { Direction, Summary, convert_input, did_any_pass, is_any_kept }
 import ./edits
-import ./flattening
-import ./inputs { Preamble, Input, ScriptText }
+import ./inputs { Input, ScriptText }
 import ./isolation
 import ./nesting
 import ./old_module { OldModule }
-import ./outcomes { Notice, Outcome }
 import ./output_file { standard_error, standard_input, standard_output }
-import ./recovery
+import ./reports { Exit, report }
 import ./save_text { begins_as_steps, has_more_than_heading }
 
 // Whatever is done to recover or flatten a script is done in a task that can be stopped by itself,
@@ -38,180 +37,26 @@ data Options {
 
 Options is cli.Cli { save as "SAVE", output as "--output FILE" }
 
-type Direction = to_blocks | to_steps
-
-table Exit    | code: u8 {
-  none_kept   | 0
-  some_kept   | 1
-  refused     | 2
-  output_lost | 3
-}
-
-// What became of the parts of an input, taken together.
-data Summary {
-  has_kept_part: Bool = false,      // a script was kept, or text before the first
-  has_passed_script: Bool = false,  // a script with more than a heading wasn't kept
-}
-
-fn Summary.exit(self) -> Exit {
-  if @has_kept_part { :some_kept } else { :none_kept }
-}
-
 // Recovery was given blocks, and got none back, so its result mustn't replace a file.
 type NeedsFlatten {}
 
-fn report(message: Str) {
-  // The message is logged once, with its control characters escaped.
-  claim Log.line.calls.size == 1
-  claim before Log.line(line) { line == "unflatten: {system.unquoted_line(message)}" }
-
-  Log.line("unflatten: {system.unquoted_line(message)}")
-}
-
-fn convert(script: ScriptText, direction: Direction) -> Outcome {
-  claim match direction {
-    :to_blocks => recovery.recover(script) returned result
-    :to_steps => flattening.flatten(script) returned result
-  }
-
-  match direction {
-    :to_blocks => recovery.recover(script)
-    :to_steps => flattening.flatten(script)
-  }
-}
-
-spec fn notice_count() -> Int { convert.calls.count(call => call.result?.notice is not none) }
-
-spec fn says_kept(notice: Notice?) -> Bool {
-  notice is some(:kept_as_steps(_) | :kept_as_blocks(_))
-}
-
-spec fn is_any_kept() -> Bool {
-  any convert returned outcome { says_kept(outcome.notice) }
-}
-
-spec fn did_any_pass() -> Bool {
-  any convert(script) returned outcome {
-    not says_kept(outcome.notice) and has_more_than_heading(script.bytes)
-  }
-}
-
-spec fn has_blocks(save: Input) -> Bool {
-  any script in save.scripts {
+spec fn has_blocks(input: Input) -> Bool {
+  any script in input.scripts {
     has_more_than_heading(script.bytes) and not begins_as_steps(script.bytes)
   }
 }
 
-// Passes on the next part of the result. Claims name this function, since they can't name `add`.
-fn print(output: [u8], add: fn([u8]) fails io.Error) { add(output) }
-
-// Prints the scripts in order, and reports each one that has a notice.
-fn print_scripts(
-  scripts: [ScriptText],
-  direction: Direction,
-  add: fn([u8]) fails io.Error,
-) -> Summary {
-  claim before convert(_, chosen) { chosen == direction }
-
-  // Each write is the outcome of the next script in order, and no script is left out.
-  claim before print(output) {
-    last convert(script) returned outcome
-      and scripts.get(print.calls.size) == script
-      and output == outcome.output
-  }
-
-  claim if succeeds { print.calls.size == scripts.size }
-
-  // It fails if any output is lost, and for no other reason.
-  claim fails == (print failed _)
-
-  // A report has the line, name and notice of the script that was just printed, and isn't repeated.
-  claim before report(message) {
-    last convert(script) returned outcome
-      and outcome.notice is some(notice)
-      and report.calls.size + 1 == notice_count()
-      and message == "line {script.line_number}: \"{script.name()}\" " + notice.wording()
-  }
-
-  // There's a report for each notice, and the summary is true to the outcomes.
-  claim if succeeds { report.calls.size == notice_count() }
-  claim if succeeds { result.has_kept_part == is_any_kept() }
-  claim if succeeds { result.has_passed_script == did_any_pass() }
-
-  var summary = Summary {}
-  for index, script in scripts {
-    invariant print.calls.size == index
-    invariant report.calls.size == notice_count()
-    invariant summary.has_kept_part == is_any_kept()
-    invariant summary.has_passed_script == did_any_pass()
-
-    outcome = convert(script, direction)
-    print(outcome.output, add)
-    if outcome.notice is some(notice) {
-      place = "line {script.line_number}: \"{script.name()}\""
-      report("{place} {notice.wording()}")
-    }
-
-    if outcome.is_kept() {
-      summary.has_kept_part = true
-    } else if script.form() is not :heading_only {
-      summary.has_passed_script = true
-    }
-  }
-
-  summary
-}
-
-fn print_preamble(preamble: Preamble, add: fn([u8]) fails io.Error) {
-  // It's printed once, byte for byte, and then reported once with its line, unless output is lost.
-  claim print.calls.size == 1
-  claim before print(output) { output == preamble.bytes }
-  claim fails == (print failed _)
-  claim report.calls.size == if succeeds { 1 } else { 0 }
-  claim before report(message) {
-    message == "line {preamble.line_number}: the text before the first script is kept as it is"
-  }
-
-  print(preamble.bytes, add)
-  report("line {preamble.line_number}: the text before the first script is kept as it is")
-}
-
-// Prints any preamble and then the scripts.
-fn print_save(save: Input, direction: Direction, add: fn([u8]) fails io.Error) -> Summary {
-  claim never uses print except [print_preamble, print_scripts]
-  claim never uses Log except [print_preamble, print_scripts]
-
-  // Each is printed once, and the preamble comes first.
-  claim print_preamble.calls.size == if save.preamble is none { 0 } else { 1 }
-  claim before print_preamble(preamble) { save.preamble == preamble and print_scripts never called }
-  claim before print_scripts(scripts, chosen) { scripts == save.scripts and chosen == direction }
-  claim if succeeds { print_scripts.calls.size == 1 }
-  claim print_scripts.calls.size <= 1
-
-  // It fails if any output is lost, and for no other reason. A preamble counts as something kept.
-  claim fails == (print_preamble failed _ or print_scripts failed _)
-  claim every print_scripts returned scripts {
-    succeeds
-      and result.has_kept_part == (scripts.has_kept_part or save.preamble is not none)
-      and result.has_passed_script == scripts.has_passed_script
-  }
-
-  if save.preamble is some(preamble) { print_preamble(preamble, add) }
-  summary = print_scripts(save.scripts, direction, add)
-  Summary { ..summary, has_kept_part: summary.has_kept_part or save.preamble is not none }
-}
-
-fn print_to_stdout(save: Input, direction: Direction) -> Exit {
+fn print_to_stdout(input: Input, direction: Direction) -> Exit {
   // Each part is written once and unchanged, and it's lost just when that write fails.
-  claim print.calls.size == io.write_stdout.calls.size
+  claim conversion.pass_on.calls.size == io.write_stdout.calls.size
   claim before io.write_stdout(output) {
-    (last convert returned outcome and output == outcome.output)
-      or (convert never called and save.preamble?.bytes == output)
+    (last conversion.convert returned outcome and output == outcome.output)
+      or (conversion.convert never called and input.preamble?.bytes == output)
   }
 
-  claim (print failed _) == (io.write_stdout failed _)
+  claim (conversion.pass_on failed _) == (io.write_stdout failed _)
 
-  print_save(save, direction, output => io.write_stdout(output)).exit() catch e {
+  convert_input(input, direction, output => io.write_stdout(output)).exit() catch e {
     report("the output is incomplete: {e}")
     :output_lost
   }
@@ -219,29 +64,29 @@ fn print_to_stdout(save: Input, direction: Direction) -> Exit {
 
 // Blocks can be far larger than their save, so they aren't gathered in memory. The file is still
 // only replaced once they've all been added.
-fn recover_to_file(save: Input, file: Path) -> Exit {
+fn recover_to_file(input: Input, file: Path) -> Exit {
   // The file is replaced whatever was kept, but not if any of the result was lost.
   claim output_file.write.calls.size == 1
   claim fails == (output_file.write failed _)
   claim if succeeds {
-    any print_save returned summary { result == summary.exit() }
+    any convert_input returned summary { result == summary.exit() }
   }
 
   // Nor is it if no block came back and some script is already blocks. Nothing else holds it back.
   claim (fails NeedsFlatten {})
-    == (print_save returned _
+    == (convert_input returned _
       and output_file.is_replaced returned true
-      and has_blocks(save)
+      and has_blocks(input)
       and not did_any_pass())
 
   claim output_file.is_replaced.calls.size == 1
   claim before output_file.is_replaced(asked) { identical(asked, file) }
 
   would_replace_with_blocks =
-    output_file.is_replaced(file) and save.scripts.any(script => script.form() is :blocks)
+    output_file.is_replaced(file) and input.scripts.any(script => script.form() is :blocks)
   var summary = Summary {}
   output_file.write(file, add => {
-    summary = print_save(save, :to_blocks, add)
+    summary = convert_input(input, :to_blocks, add)
     if would_replace_with_blocks and not summary.has_passed_script { fail NeedsFlatten {} }
   })
 
@@ -249,25 +94,27 @@ fn recover_to_file(save: Input, file: Path) -> Exit {
 }
 
 // The steps are held back until every script has passed, since a pipe couldn't give them back.
-fn flatten_to_file(save: Input, file: Path, name: Str) -> Exit {
+fn flatten_to_file(input: Input, file: Path, name: Str) -> Exit {
   // The file isn't touched until every script has passed, and then it is.
-  claim before output_file.write(_) { print_save returned Summary { has_kept_part: false, .. } }
+  claim before output_file.write(_) { convert_input returned Summary { has_kept_part: false, .. } }
   claim output_file.write.calls.size
-    == if print_save returned Summary { has_kept_part: false, .. } { 1 } else { 0 }
+    == if convert_input returned Summary { has_kept_part: false, .. } { 1 } else { 0 }
   claim fails == (output_file.write failed _)
 
   // No file is ever written that has a kept script in it, or text before the first.
   claim before output_file.write(_) {
-    save.preamble is none and convert.calls.size == save.scripts.size and not is_any_kept()
+    input.preamble is none
+      and conversion.convert.calls.size == input.scripts.size
+      and not is_any_kept()
   }
 
   // Otherwise the last report says so.
-  claim after print_save returned Summary { has_kept_part: true, .. } {
+  claim after convert_input returned Summary { has_kept_part: true, .. } {
     last report("\"{name}\" wasn't written") returned _
   }
 
   var steps = List<u8>()
-  summary = print_save(save, :to_steps, output => steps.extend(output))
+  summary = convert_input(input, :to_steps, output => steps.extend(output))
   if summary.has_kept_part {
     report("\"{name}\" wasn't written")
     return :some_kept
@@ -277,15 +124,15 @@ fn flatten_to_file(save: Input, file: Path, name: Str) -> Exit {
   :none_kept
 }
 
-fn print_to_file(save: Input, direction: Direction, file: cli.File) -> Exit {
-  if save.scripts.is_empty() {
+fn print_to_file(input: Input, direction: Direction, file: cli.File) -> Exit {
+  if input.scripts.is_empty() {
     report("\"{file.text()}\" wasn't written: there are no scripts")
     return :refused
   }
 
   match direction {
-    :to_blocks => recover_to_file(save, file.path())
-    :to_steps => flatten_to_file(save, file.path(), file.text())
+    :to_blocks => recover_to_file(input, file.path())
+    :to_steps => flatten_to_file(input, file.path(), file.text())
   } catch e {
     match e {
       NeedsFlatten(_) => {
@@ -321,8 +168,8 @@ spec fn is_unreadable() -> Bool {
 spec fn has_nothing_to_write() -> Bool {
   last cli.read<Options> returned options
     and options.output?.path() is not none
-    and last inputs.split returned save
-    and save.scripts.size == 0
+    and last inputs.split returned input
+    and input.scripts.size == 0
 }
 
 spec fn needs_flatten() -> Bool { recover_to_file failed NeedsFlatten {} }
@@ -394,7 +241,7 @@ fn main() -> u8 {
 
   claim before output_file.write(_) {
     last cli.read<Options> returned options
-      and (print_save returned Summary { has_kept_part: false, .. } or not options.flatten)
+      and (convert_input returned Summary { has_kept_part: false, .. } or not options.flatten)
   }
 
   // What's read is the file that was named, or else standard input, however long it is.
@@ -408,20 +255,20 @@ fn main() -> u8 {
   }
 
   // What's printed is the save in the bytes that were read, and only once.
-  claim before print_save(save) {
+  claim before convert_input(save) {
     last io.Reader.read_all returned bytes and inputs.split(bytes) == save
   }
 
-  claim print_save.calls.size <= 1
+  claim convert_input.calls.size <= 1
 
   // It's flattened just when that was asked for.
-  claim before print_save(_, chosen) {
+  claim before convert_input(_, chosen) {
     last cli.read<Options> returned options and (chosen is :to_steps) == options.flatten
   }
 
   // Only a bad command line, a failed read, a refused save, an output that would harm a file or a
   // FILE that can't be written keeps that from happening.
-  claim print_save called
+  claim convert_input called
     or cli.read failed _
     or is_unreadable()
     or has_nothing_to_write()
@@ -429,11 +276,11 @@ fn main() -> u8 {
     or output_file.write failed _
 
   // The exit code says how it went.
-  claim output_file.write failed _ or every print_save returned summary {
+  claim output_file.write failed _ or every convert_input returned summary {
     result == if summary.has_kept_part { 1 } else { 0 }
   }
 
-  claim if print_save failed _ or output_file.write failed _ {
+  claim if convert_input failed _ or output_file.write failed _ {
     result == if needs_flatten() { 1 } else { 3 }
   }
 
