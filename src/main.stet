@@ -75,17 +75,18 @@ fn recover_to_file(input: Input, file: Path) -> Exit {
   // Nor is it if no block came back and some script is already blocks. Nothing else holds it back.
   claim (fails NeedsFlatten {})
     == (convert_input returned _
-      and output_file.is_replaced returned true
+      and output_file.kind_of returned :regular
       and has_blocks(input)
       and not did_any_pass())
 
-  claim output_file.is_replaced.calls.size == 1
-  claim before output_file.is_replaced(asked) { identical(asked, file) }
+  claim output_file.kind_of.calls.size == 1
+  claim before output_file.kind_of(asked) { identical(asked, file) }
 
+  kind = output_file.kind_of(file)
   would_replace_with_blocks =
-    output_file.is_replaced(file) and input.scripts.any(script => script.form() is :blocks)
+    kind.is_replaced and input.scripts.any(script => script.form() is :blocks)
   var summary = Summary {}
-  output_file.write(file, add => {
+  output_file.write(file, kind, add => {
     summary = convert_input(input, :to_blocks, add)
     if would_replace_with_blocks and not summary.has_passed_script { fail NeedsFlatten {} }
   })
@@ -120,7 +121,7 @@ fn flatten_to_file(input: Input, file: Path, name: Str) -> Exit {
     return :some_kept
   }
 
-  output_file.write(file, add => add(steps))
+  output_file.write(file, output_file.kind_of(file), add => add(steps))
   :none_kept
 }
 
@@ -181,7 +182,7 @@ spec fn is_apart(written: Path, file: Path) -> Bool {
 }
 
 spec fn is_never_replaced(file: Path) -> Bool {
-  any output_file.is_replaced(asked) returned false { identical(asked, file) }
+  any output_file.kind_of(asked) returned kind { identical(asked, file) and kind is not :regular }
 }
 
 spec fn spares(written: Path, input: Path) -> Bool {
@@ -220,8 +221,9 @@ fn main() -> u8 {
     last cli.read<Options> returned options
       and identical(options.output?.path(), file)
       and is_apart(file, options.save?.path() else standard_input)
-      and (is_apart(standard_error, file) or is_never_replaced(file))
-      and spares(file, options.save?.path() else standard_input)
+      and (is_never_replaced(file)
+        or (is_apart(standard_error, file)
+          and spares(file, options.save?.path() else standard_input)))
   }
 
   // It's only added to if it's an open stream, since that could leave a regular FILE half written.
@@ -305,19 +307,22 @@ fn run(options: Options) -> Exit {
 
   // These are refused in silence, since a message would change the file. An open stream isn't
   // replaced, so it can share its file with the reports.
-  if leads_to(standard_error, input)
-      or (output is some(file)
-        and output_file.is_replaced(file.path())
-        and leads_to(standard_error, file.path())) {
-    return :refused
+  if leads_to(standard_error, input) { return :refused }
+
+  replaced = if output is some(file) and output_file.kind_of(file.path()).is_replaced {
+    output
+  } else {
+    none
   }
+
+  if replaced is some(file) and leads_to(standard_error, file.path()) { return :refused }
 
   if leads_to(standard_output, input) or (output is some(file) and leads_to(file.path(), input)) {
     report("the output would go into the save itself")
     return :refused
   }
 
-  if output is some(file) and output_file.would_remove(file.path(), input) {
+  if replaced is some(file) and output_file.would_remove(file.path(), input) {
     why = "that would remove the save, which an earlier run left behind"
     report("\"{file.text()}\" wasn't written: {why}")
     return :refused
