@@ -11,6 +11,7 @@ import system
 import ./blocks
 import ./conversion { Direction, Summary, convert_input, did_any_pass, is_any_kept }
 import ./edits
+import ./failures { Failure, Withheld }
 import ./inputs { Input, ScriptText }
 import ./isolation
 import ./nesting
@@ -37,9 +38,6 @@ data Options {
 
 Options is cli.Cli { save as "SAVE", output as "--output FILE" }
 
-// Recovery was given blocks, and got none back, so its result mustn't replace a file.
-type NeedsFlatten {}
-
 spec fn has_blocks(input: Input) -> Bool {
   any script in input.scripts {
     has_more_than_heading(script.bytes) and not begins_as_steps(script.bytes)
@@ -57,8 +55,7 @@ fn print_to_stdout(input: Input, direction: Direction) -> Exit {
   claim (conversion.pass_on failed _) == (io.write_stdout failed _)
 
   convert_input(input, direction, output => io.write_stdout(output)).exit() catch e {
-    report("the output is incomplete: {e}")
-    :output_lost
+    fail Failure.incomplete(e)
   }
 }
 
@@ -73,7 +70,7 @@ fn recover_to_file(input: Input, file: Path) -> Exit {
   }
 
   // Nor is it if no block came back and some script is already blocks. Nothing else holds it back.
-  claim (fails NeedsFlatten {})
+  claim (fails Withheld.needs_flatten)
     == (convert_input returned _
       and output_file.kind_of returned :regular
       and has_blocks(input)
@@ -88,19 +85,20 @@ fn recover_to_file(input: Input, file: Path) -> Exit {
   var summary = Summary {}
   output_file.write(file, kind, add => {
     summary = convert_input(input, :to_blocks, add)
-    if would_replace_with_blocks and not summary.has_passed_script { fail NeedsFlatten {} }
+    if would_replace_with_blocks and not summary.has_passed_script { fail Withheld.needs_flatten }
   })
 
   summary.exit()
 }
 
 // The steps are held back until every script has passed, since a pipe couldn't give them back.
-fn flatten_to_file(input: Input, file: Path, name: Str) -> Exit {
+fn flatten_to_file(input: Input, file: Path) -> Exit {
   // The file isn't touched until every script has passed, and then it is.
   claim before output_file.write(_) { convert_input returned Summary { has_kept_part: false, .. } }
   claim output_file.write.calls.size
     == if convert_input returned Summary { has_kept_part: false, .. } { 1 } else { 0 }
-  claim fails == (output_file.write failed _)
+  claim fails
+    == (output_file.write failed _ or convert_input returned Summary { has_kept_part: true, .. })
 
   // No file is ever written that has a kept script in it, or text before the first.
   claim before output_file.write(_) {
@@ -109,41 +107,24 @@ fn flatten_to_file(input: Input, file: Path, name: Str) -> Exit {
       and not is_any_kept()
   }
 
-  // Otherwise the last report says so.
-  claim after convert_input returned Summary { has_kept_part: true, .. } {
-    last report("\"{name}\" wasn't written") returned _
-  }
-
   var steps = List<u8>()
   summary = convert_input(input, :to_steps, output => steps.extend(output))
-  if summary.has_kept_part {
-    report("\"{name}\" wasn't written")
-    return :some_kept
-  }
+  if summary.has_kept_part { fail Withheld.not_all_flattened }
 
   output_file.write(file, output_file.kind_of(file), add => add(steps))
   :none_kept
 }
 
 fn print_to_file(input: Input, direction: Direction, file: cli.File) -> Exit {
-  if input.scripts.is_empty() {
-    report("\"{file.text()}\" wasn't written: there are no scripts")
-    return :refused
-  }
+  if input.scripts.is_empty() { fail Failure.withheld(file.text(), :no_scripts) }
 
   match direction {
     :to_blocks => recover_to_file(input, file.path())
-    :to_steps => flatten_to_file(input, file.path(), file.text())
+    :to_steps => flatten_to_file(input, file.path())
   } catch e {
-    match e {
-      NeedsFlatten(_) => {
-        report("\"{file.text()}\" wasn't written: blocks need --flatten")
-        :some_kept
-      }
-      io.Error(error) => {
-        report("\"{file.text()}\" can't be written: {error.reason}")
-        :output_lost
-      }
+    fail match e {
+      Withheld(withheld) => Failure.withheld(file.text(), withheld)
+      io.Error(error) => Failure.unwritable(file.text(), error)
     }
   }
 }
@@ -173,7 +154,7 @@ spec fn has_nothing_to_write() -> Bool {
     and input.scripts.size == 0
 }
 
-spec fn needs_flatten() -> Bool { recover_to_file failed NeedsFlatten {} }
+spec fn needs_flatten() -> Bool { recover_to_file failed Withheld.needs_flatten }
 
 spec fn is_apart(written: Path, file: Path) -> Bool {
   any leads_to(first, second) returned false {
@@ -296,52 +277,59 @@ fn main() -> u8 {
         == (result == 0 or (result == 1 and not options.flatten and not needs_flatten()))
   }
 
+  // If --flatten kept anything, the last report says that FILE wasn't written.
+  claim after cli.read<Options> returned options {
+    if options.flatten and options.output?.file() is some(file) {
+      not convert_input returned Summary { has_kept_part: true, .. }
+        or last report("\"{file.text()}\" wasn't written") returned _
+    }
+  }
+
   options = cli.read<Options>("unflatten") catch e { return cli.report(e) }
-  run(options).code
+  exit = run(options) catch failure {
+    if failure.message() is some(message) { report(message) }
+    failure.exit()
+  }
+
+  exit.code
 }
 
 fn run(options: Options) -> Exit {
-  path = if options.save is some(save) { save.path() } else { none }
-  input = path else standard_input
+  source = options.save?.path()
   output = options.output?.file()
+  check(source else standard_input, output)
 
-  // These are refused in silence, since a message would change the file. An open stream isn't
-  // replaced, so it can share its file with the reports.
-  if leads_to(standard_error, input) { return :refused }
+  bytes = io.reader_or_stdin(source).read_all() catch e { fail Failure.unreadable(e) }
+  input = inputs.split(bytes) catch e { fail Failure.not_a_save(e.line_number) }
 
+  direction: Direction = if options.flatten { :to_steps } else { :to_blocks }
+  if output is some(file) {
+    print_to_file(input, direction, file)
+  } else {
+    print_to_stdout(input, direction)
+  }
+}
+
+// Fails if the command's output would change or remove its input, or its reports would change FILE.
+fn check(input: Path, output: cli.File?) {
+  if leads_to(standard_error, input) { fail Failure.reports_would_harm }
+
+  // A FILE that isn't replaced has no hidden files, and can share its own with the reports.
   replaced = if output is some(file) and output_file.kind_of(file.path()).is_replaced {
     output
   } else {
     none
   }
 
-  if replaced is some(file) and leads_to(standard_error, file.path()) { return :refused }
+  if replaced is some(file) and leads_to(standard_error, file.path()) {
+    fail Failure.reports_would_harm
+  }
 
   if leads_to(standard_output, input) or (output is some(file) and leads_to(file.path(), input)) {
-    report("the output would go into the save itself")
-    return :refused
+    fail Failure.output_is_input
   }
 
   if replaced is some(file) and output_file.would_remove(file.path(), input) {
-    why = "that would remove the save, which an earlier run left behind"
-    report("\"{file.text()}\" wasn't written: {why}")
-    return :refused
-  }
-
-  bytes = io.reader_or_stdin(path).read_all() catch e {
-    report("{e}")
-    return :refused
-  }
-
-  save = inputs.split(bytes) catch e {
-    report("line {e.line_number}: a save has to begin with \"script NAME\"")
-    return :refused
-  }
-
-  direction: Direction = if options.flatten { :to_steps } else { :to_blocks }
-  if output is some(file) {
-    print_to_file(save, direction, file)
-  } else {
-    print_to_stdout(save, direction)
+    fail Failure.withheld(file.text(), :input_is_leftover)
   }
 }
