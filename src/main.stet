@@ -9,6 +9,7 @@ import file_details
 import io
 import system
 import ./blocks
+import ./clashes
 import ./conversion { Direction, Summary, convert_input, did_any_pass, is_any_kept }
 import ./edits
 import ./failures { Failure, Withheld }
@@ -16,7 +17,7 @@ import ./inputs { Input, ScriptText }
 import ./isolation
 import ./nesting
 import ./old_module { OldModule }
-import ./output_file { standard_error, standard_input, standard_output }
+import ./output_file { standard_input }
 import ./reports { Exit, report }
 import ./save_text { begins_as_steps, has_more_than_heading }
 
@@ -129,20 +130,6 @@ fn print_to_file(input: Input, direction: Direction, file: cli.File) -> Exit {
   }
 }
 
-// Says whether what's written to one path would go to the file at the other, as in
-// `unflatten x >> x`. A terminal may be both input and output, so only a regular file counts.
-fn leads_to(written: Path, file: Path) -> Bool {
-  claim if result {
-    any io.is_same_file(first, second) returned true {
-      identical(first, written) and identical(second, file)
-    }
-  }
-
-  // If the system won't say, the command goes on. A file that can't be used is reported later.
-  is_file = (io.stat(written)?.kind == :file) catch _ { false }
-  is_file and (io.is_same_file(written, file) catch _ { false })
-}
-
 spec fn is_unreadable() -> Bool {
   io.reader_or_stdin failed _ or io.Reader.read_all failed _ or inputs.split failed _
 }
@@ -156,26 +143,6 @@ spec fn has_nothing_to_write() -> Bool {
 
 spec fn needs_flatten() -> Bool { recover_to_file failed Withheld.needs_flatten }
 
-spec fn is_apart(written: Path, file: Path) -> Bool {
-  any leads_to(first, second) returned false {
-    identical(first, written) and identical(second, file)
-  }
-}
-
-spec fn is_never_replaced(file: Path) -> Bool {
-  any output_file.kind_of(asked) returned kind { identical(asked, file) and kind is not :regular }
-}
-
-spec fn spares(written: Path, input: Path) -> Bool {
-  any output_file.would_remove(first, second) returned false {
-    identical(first, written) and identical(second, input)
-  }
-}
-
-spec fn is_output_refused() -> Bool {
-  leads_to returned true or output_file.would_remove returned true
-}
-
 fn main() -> u8 {
   // Nothing is printed or written but the save's parts, reports and the command's usage.
   claim never uses files except [files.read, output_file.write]
@@ -184,27 +151,18 @@ fn main() -> u8 {
   claim never uses output_file.write except [recover_to_file, flatten_to_file]
   claim never uses Log except [report, cli.report]
 
-  // It's the command's own outputs that are compared with the save, and standard error with FILE.
-  claim before leads_to(written, file) {
+  // The only file that's written is FILE, once it's been checked against the input that was named.
+  claim never uses clashes.leads_to except [clashes.check]
+  claim before clashes.check(input, output) {
     last cli.read<Options> returned options
-      and if identical(file, options.save?.path() else standard_input) {
-        identical(written, standard_output)
-          or identical(written, standard_error)
-          or identical(options.output?.path(), written)
-      } else {
-        identical(written, standard_error) and identical(options.output?.path(), file)
-      }
+      and identical(input, options.save?.path() else standard_input)
+      and identical(output, options.output?.file())
   }
 
-  // The only file that's written is FILE, once it and its hidden files have been compared with the
-  // save. If it would be replaced, it's been compared with standard error too.
   claim before output_file.write(file) {
     last cli.read<Options> returned options
       and identical(options.output?.path(), file)
-      and is_apart(file, options.save?.path() else standard_input)
-      and (is_never_replaced(file)
-        or (is_apart(standard_error, file)
-          and spares(file, options.save?.path() else standard_input)))
+      and clashes.is_cleared(file, options.save?.path() else standard_input)
   }
 
   // It's only added to if it's an open stream, since that could leave a regular FILE half written.
@@ -255,7 +213,7 @@ fn main() -> u8 {
     or cli.read failed _
     or is_unreadable()
     or has_nothing_to_write()
-    or is_output_refused()
+    or clashes.is_any_found()
     or output_file.write failed _
 
   // The exit code says how it went.
@@ -267,7 +225,7 @@ fn main() -> u8 {
     result == if needs_flatten() { 1 } else { 3 }
   }
 
-  claim if is_unreadable() or has_nothing_to_write() or is_output_refused() { result == 2 }
+  claim if is_unreadable() or has_nothing_to_write() or clashes.is_any_found() { result == 2 }
   claim if result == 2 { output_file.write never called }
 
   // It also says whether FILE was written.
@@ -297,7 +255,7 @@ fn main() -> u8 {
 fn run(options: Options) -> Exit {
   source = options.save?.path()
   output = options.output?.file()
-  check(source else standard_input, output)
+  clashes.check(source else standard_input, output)
 
   bytes = io.reader_or_stdin(source).read_all() catch e { fail Failure.unreadable(e) }
   input = inputs.split(bytes) catch e { fail Failure.not_a_save(e.line_number) }
@@ -307,29 +265,5 @@ fn run(options: Options) -> Exit {
     print_to_file(input, direction, file)
   } else {
     print_to_stdout(input, direction)
-  }
-}
-
-// Fails if the command's output would change or remove its input, or its reports would change FILE.
-fn check(input: Path, output: cli.File?) {
-  if leads_to(standard_error, input) { fail Failure.reports_would_harm }
-
-  // A FILE that isn't replaced has no hidden files, and can share its own with the reports.
-  replaced = if output is some(file) and output_file.kind_of(file.path()).is_replaced {
-    output
-  } else {
-    none
-  }
-
-  if replaced is some(file) and leads_to(standard_error, file.path()) {
-    fail Failure.reports_would_harm
-  }
-
-  if leads_to(standard_output, input) or (output is some(file) and leads_to(file.path(), input)) {
-    fail Failure.output_is_input
-  }
-
-  if replaced is some(file) and output_file.would_remove(file.path(), input) {
-    fail Failure.withheld(file.text(), :input_is_leftover)
   }
 }

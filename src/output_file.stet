@@ -1,11 +1,6 @@
-// Writes the FILE that --output names, and finds out beforehand what that would do.
+// Finds out what kind of file the FILE that --output names is, and writes it in the way that suits.
 import file_details
-import file_trees
 import io
-import system
-
-// A hidden name has room for at least this much of FILE's own.
-const never_cut_bytes = 200
 
 // Appending opens the file each time, so short scripts are gathered up to this size first.
 const max_batch_bytes = 65_536
@@ -93,30 +88,3 @@ fn append_in_batches<E>(file: Path, fill: fn(fn([u8]) fails io.Error) fails E | 
 }
 
 fn append(file: Path, bytes: [u8]) { file_details.append(file, bytes, new_file_mode) }
-
-// Says whether the input is one of the hidden files that FILE is gathered in. Replacing FILE takes
-// such a file for a killed run's leftover, and removes it.
-pub fn would_remove(file: Path, input: Path) -> Bool {
-  real_input = io.real_path(input) catch _ { input.display() }
-  name = system.raw_name_bytes(real_input.cut_last('/').1 else real_input)
-  if not file_trees.is_unfinished(name) { return false }
-
-  // A link that can't be resolved isn't replaced.
-  target = file_details.resolve_link(file) catch _ { return false }
-  own_name = target.name() else return false
-  if not is_named_after(name, own_name.bytes) { return false }
-
-  // This handle only lets FILE's own hidden names be looked up, so the library has the last word.
-  // If the folder can't be opened, FILE can't be written either.
-  :ok(folder) = FileInfo.open_parent(target, :read) else return false
-  :ok(hidden) = FileInfo.stat(folder.entry(name), false) else return false
-  given = (io.stat(input) catch _ { none }) else return false
-  given.device == hidden.device and given.inode == hidden.inode
-}
-
-// The runtime logs each lookup of any other name, so this sifts those out first. A hidden name is
-// like .game.blocks.827b58246f6ada35.saving~, with FILE's name cut short if it's very long.
-fn is_named_after(name: [u8], file_name: [u8]) -> Bool {
-  shown = name.strip_prefix(".")?.cut_last('.').0.cut_last('.').0 else return false
-  shown == file_name or (shown.size > never_cut_bytes and file_name.starts_with(shown))
-}
