@@ -53,7 +53,7 @@ pub fn check(input: Path, output: cli.File?) {
 
   if leads_to(standard_error, input) { fail Failure.reports_would_harm }
 
-  // A FILE that isn't replaced has no hidden files, and can share its own with the reports.
+  // Only a FILE that's replaced has hidden files. Any other may also be where the reports go.
   replaced = if output is some(file) and output_file.kind_of(file.path()).is_replaced {
     output
   } else {

@@ -34,6 +34,7 @@ fn convert(script: ScriptText, direction: Direction) -> Outcome {
 
 spec fn notice_count() -> Int { convert.calls.count(call => call.result?.notice is not none) }
 
+// The claims say this for themselves, so that they also check `Outcome.is_kept`.
 spec fn says_kept(notice: Notice?) -> Bool {
   notice is some(:kept_as_steps(_) | :kept_as_blocks(_))
 }

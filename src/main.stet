@@ -45,8 +45,7 @@ fn main() -> u8 {
   claim convert_input.calls.size <= 1
   claim convert_input called or cli.read failed _ or is_refused() or output_file.write failed _
 
-  // The exit code says whether FILE was written. So does the last report, if --flatten kept
-  // anything.
+  // The exit code says whether FILE was written.
   claim if result == 2 { output_file.write never called }
   claim after cli.read<Options> returned options {
     options.output?.path() is none
@@ -54,6 +53,7 @@ fn main() -> u8 {
         == (result == 0 or (result == 1 and not options.flatten and not needs_flatten()))
   }
 
+  // So does the last report, if --flatten kept anything.
   claim after cli.read<Options> returned options {
     if options.flatten and options.output?.file() is some(file) {
       not convert_input returned Summary { has_kept_part: true, .. }

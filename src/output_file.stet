@@ -19,7 +19,7 @@ pub const standard_error: Path = "/dev/stderr"
 pub table Kind     | is_replaced: Bool {
   // A regular file, or one that's absent. It's replaced in one go.
   regular          | true
-  // It's written to in order. A folder ends up here too, and can't be written.
+  // A named pipe or a device. It's written to in order. A folder counts too, but can't be written.
   pipe_or_device   | false
   // A stream such as /dev/stdout. It's written to in order, if it's open to write.
   open_stream      | false
@@ -45,11 +45,8 @@ pub fn kind_of(file: Path) -> Kind {
 
 // Says whether a stream's file is known not to be a standard stream's too.
 fn has_own_file(stream: Path) -> Bool {
-  [standard_input, standard_output, standard_error].all(
-    other => not io.is_same_file(stream, other)
-  ) catch _ {
-    false
-  }
+  others = [standard_input, standard_output, standard_error]
+  others.all(other => not io.is_same_file(stream, other)) catch _ { false }
 }
 
 // Says whether a link is a descriptor, as /dev/fd/3 is, or leads straight to one or to /dev/stdout
