@@ -47,8 +47,8 @@
   give it back, as when its `if` has no blocks before the `else`, or it's the last of an else-if
   chain. Each can add a level, so 1,000 of those in one `forever` are kept as too deep.
 - An empty `else` is kept, since it has a step of its own.
-- If the old module fails on a script, that script is kept and reported, as it is when Python dies or
-  memory runs out. The runtime may print a trace before the report.
+- If the old module fails on a script, that script is kept and reported, as it is when Python dies, which
+  is reported as a crash, or when memory runs out. The runtime may print a trace before the report.
 
 ### Flattening
 - Words are lower case, and only one space parts them: `Stop`, `leave  loop` and `do` followed by a tab

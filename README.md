@@ -1,18 +1,23 @@
 # Jumps Back Into Blocks
 
-The platform's early saves flattened children's blocks into numbered steps and jumps, and the old
-Python loader could only give those steps back. `unflatten` replaces that loader. It prints each
-script as nested blocks, once the old module has flattened those blocks to the saved steps again.
-With `--flatten`, it turns those blocks back into a save, so that a child can keep her edits.
+Children built games from snap-together blocks, but the platform's early saves flattened those blocks
+into numbered steps and jumps. The old Python loader could only give the steps back.
 
-## Running it
-Building needs Python 3.11 or later and a C compiler. The program is tmp/main, and it needs the
-folder main.foreign beside it. With no file, or with `-`, it reads standard input.
+`unflatten` replaces that loader, so that a child can edit her game again. It *recovers* each script in
+a save as nested blocks, and with `--flatten` it turns her edited blocks back into a save. A script that
+it can't convert is *kept*: it comes out just as it went in, with a report that says why.
+
+## A whole round
+You need Stet, Python 3.11 or later and a C compiler. These commands build the program, recover a small
+game, make its cat chase forever instead of three times, and save it again. Run them in this folder. Any
+editor will do in place of `sed`.
 
     stet build
-    tmp/main examples/chase.save
+    tmp/main examples/chase.save --output chase.blocks         # recover
+    sed 's/repeat 3/forever/' chase.blocks > edited.blocks     # edit
+    tmp/main --flatten edited.blocks --output new.save         # flatten
 
-The save is on the left, and what's printed is on the right:
+The save is on the left, and chase.blocks is on the right:
 
     script Cat                          script Cat
     1 count 3                             repeat 3
@@ -31,82 +36,13 @@ The save is on the left, and what's printed is on the right:
     3 do squeak                         3 do squeak
     4 jump 2                            4 jump 2
 
-The cat's meow can never run, and is still there. The mouse jumps into the middle of a loop, so its
-script is kept as it was saved, and standard error says:
+The cat's meow can never run, and is still there. The mouse jumps into the middle of a loop, which no
+blocks can do, so its script is *tangled*, and is kept. Recovery exits with 1, and reports:
 
     unflatten: line 12: "Mouse" is kept as steps: its jumps can't be nested, at step 1
 
-One UTF-8 byte order mark at the very start is skipped. Anywhere else it's ordinary text. Other text
-before the first `script` line, such as a script whose heading is damaged, is printed first, byte for
-byte, from its first line that isn't empty. The scripts after it are recovered as usual, and it gets
-one report:
-
-    unflatten: line 3: the text before the first script is kept as it is
-
-The exit code is 0 if everything was recovered, 1 if a script or such text was kept, and 3 if output
-was lost. It's 2 if the arguments are wrong, the input can't be read or has text but no `script` line,
-or standard output or standard error leads to the save itself. Don't write `unflatten x > x`, since
-the shell empties x before the command starts. The runtime exits with 102 if the save itself doesn't
-fit in memory, and with 101 if `--help` can't be written.
-
-## Writing to a file
-`> game.save` empties a working save before anything is checked, so use `--output FILE` instead. What
-would have been printed goes to FILE, with the same reports and exit code. FILE is created, or replaced
-without asking, in one go after the last script, so a regular file is never left half written. It keeps
-its permissions, and if it's a symbolic link, the file that it leads to is replaced. `--output -` is the
-same as leaving the option out. A user other than root who replaces someone else's FILE becomes its
-owner, which can lock a child out of her game.
-
-| Exit code | Recovery | `--flatten` |
-|-|-|-|
-| 0 | FILE is written | FILE is written, even after the notice of other blocks |
-| 1 | FILE is written, with the kept scripts in it, unless blocks need `--flatten` | Nothing is written or printed |
-| 2 | Nothing is written | Nothing is written |
-| 3 | FILE couldn't be written | FILE couldn't be written |
-
-When `--flatten` exits 1, or FILE can't be written, the last report says so:
-
-    unflatten: "game.save" wasn't written
-    unflatten: "missing/game.blocks" can't be written: no such file or folder
-
-In case `--flatten` was forgotten, recovery leaves a regular or absent FILE alone if not one block was
-recovered, and in some script the first non-empty line after the heading doesn't begin with a digit. It
-prints no script and exits 1, and after the usual reports it says:
-
-    unflatten: "game.save" wasn't written: blocks need --flatten
-
-Any other result is written, even if all of its scripts are tangled, and so is a pipe, a device or an
-open stream. So **blocks that are mixed with steps that can be recovered are still written**.
-
-An empty save is refused with exit code 2, in both directions, whether or not FILE exists. A heading
-alone is still a script.
-
-    unflatten: "game.save" wasn't written: there are no scripts
-
-Input that was cut short later on can't be told from an edit, so it's taken as given, and replaces FILE.
-So **don't pipe into `--output`**: if the command before it fails partway, FILE gets part of a game.
-Write a file first, check that command's exit code, and then name the file.
-
-The input is never changed, so a FILE that is the input, or an open stream that leads to it, is refused
-with exit code 2. So is a regular FILE that standard error leads to, without a message. An open stream
-isn't replaced, so `--output /dev/stdout > log 2>&1` puts both the result and the reports in log.
-`--output /dev/fd/3 3>> log` adds the result to whatever log holds.
-
-A run that's killed may leave a hidden file beside FILE, such as `.game.blocks.827b58246f6ada35.saving~`,
-which the next run with that FILE removes. If it's that run's input, the run is refused with exit code 2.
-You can still print it, or write it to another FILE.
-
-    unflatten: "game.blocks" wasn't written: that would remove the save, which an earlier run left behind
-
-## Saving an edit
-`unflatten --flatten [SAVE]` reads what the command prints, edited or not, and prints a save. Here is
-a whole round, in which the cat chases forever instead of three times. Any editor will do for `sed`.
-
-    tmp/main examples/chase.save --output chase.blocks         # recover
-    sed 's/repeat 3/forever/' chase.blocks > edited.blocks     # edit
-    tmp/main --flatten edited.blocks --output new.save         # flatten
-
-edited.blocks is on the left, and new.save is on the right. `tmp/main new.save` opens it again.
+After the edit, edited.blocks is on the left, and new.save is on the right. `tmp/main new.save` prints
+it as blocks again.
 
     script Cat                          script Cat
       forever                           1 jump 5 unless touching mouse
@@ -125,10 +61,36 @@ edited.blocks is on the left, and new.save is on the right. `tmp/main new.save` 
     3 do squeak
     4 jump 2
 
-The input is read and cut into scripts as a save is, and the exit codes are the same. A script is
-steps if its first non-empty line after the heading begins with a digit. It's copied byte for byte. A
-damaged one is reported and counts as kept, but a tangled one like the mouse's passes in silence. Any
-other script is blocks, and gets the steps that the old module gives:
+## Running it
+
+    unflatten [--flatten] [--output FILE] [SAVE]
+
+The built program is tmp/main, and it needs the folder main.foreign beside it. It reads SAVE, or standard
+input if that's left out or is `-`. It prints the result unless you name a FILE, and its reports go to
+standard error.
+
+| Exit code | What happened |
+|-|-|
+| 0 | Nothing had to be kept. |
+| 1 | A script was kept, or some text before the first one was. |
+| 2 | The run was refused. The arguments are wrong, the input can't be read or has text but no `script` line, or an output leads to the input itself. |
+| 3 | Output was lost, or FILE couldn't be written. |
+
+The runtime exits with 102 if the input itself doesn't fit in memory, and with 101 if `--help` can't be
+written.
+
+Each script begins with a heading, such as `script Cat`. One UTF-8 byte order mark at the very start of
+the input is skipped, and anywhere else it's ordinary text. Other text before the first heading is printed
+first, byte for byte, from its first line that isn't empty. It gets one report, and the scripts after it
+are converted as usual.
+
+    unflatten: line 3: the text before the first script is kept as it is
+
+## Saving an edit
+`--flatten` reads what recovery prints, edited or not. A script is steps if its first non-empty line after
+the heading begins with a digit, and it's then copied byte for byte. A damaged one is reported and counts
+as kept, but a tangled one like the mouse's passes in silence. Any other script is blocks, and gets the
+steps that the old Python module gives it.
 - Only `else` and `end` decide the nesting. Spaces and tabs mean nothing before a block, an `else` or
   an `end`, or after one that has no slot. A line of only those is skipped. A heading is never indented.
 - A slot is all that follows the one space after `do`, `if`, `repeat` or `until`, and is kept exactly.
@@ -153,6 +115,47 @@ memory runs out. If the steps come back as different blocks (see below), they're
 that doesn't change the exit code:
 
     unflatten: line 1: "Cat" will open again as other blocks that play the same
+
+## Writing to a file
+Use `--output FILE` and not `> FILE`, since the shell empties a file before anything is checked, even if
+it's the input. FILE gets what would have been printed, with the same reports and exit code. It's created,
+or replaced without asking, in one go after the last script, so a regular file is never left half written.
+`--output -` is the same as leaving the option out.
+
+FILE keeps its permissions, and if it's a symbolic link, the file that it leads to is replaced. But **a
+user other than root who replaces someone else's FILE becomes its owner**, which can lock a child out of
+her game.
+
+**Don't pipe into `--output`.** Input that was cut short can't be told from an edit, so if the command
+before it fails partway, FILE gets part of a game. Write a file first, check that command's exit code,
+and then name the file.
+
+### When FILE isn't written
+Recovery writes FILE with the kept scripts in it, even if all of them are tangled. `--flatten` writes it
+even after the notice of other blocks. But FILE isn't written if the run is refused, or in these cases:
+
+| Case | Exit code | The last report |
+|-|-|-|
+| `--flatten` kept something. | 1 | `"FILE" wasn't written` |
+| `--flatten` seems to have been forgotten. | 1 | `"FILE" wasn't written: blocks need --flatten` |
+| The input is empty. A heading alone is still a script. | 2 | `"FILE" wasn't written: there are no scripts` |
+| FILE is the input, or a stream that leads to it. | 2 | `the output would go into the save itself` |
+| The input is one of FILE's hidden files (see below). | 2 | `"FILE" wasn't written: that would remove the save, which an earlier run left behind` |
+| FILE is regular, and standard error leads to it. | 2 | There is none, since it would change FILE. |
+| FILE can't be written. | 3 | `"FILE" can't be written:` and the reason |
+
+`--flatten` seems to have been forgotten if not one block was recovered, and in some script the first
+non-empty line after the heading doesn't begin with a digit. So **blocks that are mixed with steps that
+can be recovered are still written**. This check only protects a FILE that's regular or absent.
+
+### Rarer cases
+A pipe, a device or an open stream is written to, and isn't replaced. So `--output /dev/stdout > log 2>&1`
+puts both the result and the reports in log, and `--output /dev/fd/3 3>> log` adds the result to whatever
+log holds.
+
+A run that's killed may leave a hidden file beside FILE, such as `.game.blocks.827b58246f6ada35.saving~`,
+which the next run that tries that FILE removes. Until then you can print it, or write it to another FILE.
+NOTES.md has the finer rules.
 
 ## Blocks and their steps
 Steps are numbered from 1 in each script. A jump to one past the last step ends the script.
@@ -197,97 +200,73 @@ The rule holds at every level, so any number of such elses in a row come back si
 who did build such an inner loop gets the `else`, which plays the same. Recovery doesn't say when
 there was a choice. Its limit of 1,000 deep is on the blocks that this rule gives.
 
-### Where the code is
-The old module is legacy/flat_saves.py, which runs in a sandbox with no access to your files or the
-network. src/nesting.stet finds the blocks, and src/recovery.stet has them checked. For `--flatten`,
-src/edits.stet reads the blocks, and src/flattening.stet has them flattened and recovered again.
-src/output_file.stet finds out what kind of file FILE is, and writes it.
-
 ## How sure it is
-The claims rest on two descriptions of the old module, which share only types with the command:
-src/block_steps.stet has the table above, and src/save_text.stet has how a save is spelled. A third,
-src/block_text.stet, has how edited blocks are written. The longer proofs are in src/proofs/.
 
-**Proved:**
-- *Reading.* The command reads the file that was named, or else standard input. It refuses what it has
-  read just when there's text but no `script` line, and otherwise cuts it before each such line and
-  nowhere else. Only one byte order mark at the very start, and the empty lines before any text, are
-  dropped.
-- *Loading.* A script is loaded just when its bytes spell one out as the old module would, with no
-  jump past its end, and it gets that name and those steps. Line endings and empty lines don't count.
-- *Recovering.* The recovered blocks flatten to exactly those steps. They hold all of the actions,
-  once each and in order, even ones that can never run.
-- *Not giving up.* A script that was built from blocks is never reported as damaged or tangled. If it
-  has at most 1,000 steps, it's never reported as too deep either. The search for blocks always ends.
-  That's for scripts whose name and slots aren't empty, and have no CR or LF.
-- *Reading edits.* A script's blocks are read just when it has a name and its lines write blocks out
-  with none of the mistakes above. It gets that name and those very blocks, with their slots unchanged.
-- *Flattening.* Steps are told from blocks by the rule above. They're copied, and are reported just
-  when they don't load or the work on them was stopped. Blocks are handed to the old module as text,
-  and what's printed is its answer. They get a notice just when recovery gives back different text.
-  Turning the child's blocks into that text, with none lost or changed, is only tested.
-- *Printing.* Unless output is lost, every script in the bytes that were read is printed, once and in
-  order. One that isn't recovered or flattened is printed byte for byte. So is any text before the
-  first script, which comes first. Only these and `--help` go to standard output. That FILE gets the
-  same bytes is only tested.
-- *Writing.* The command writes no file but FILE, which takes the place of standard output. The write
-  succeeds just when the exit code is 0, or 1 in recovery unless blocks need `--flatten`. It isn't tried
-  on 2, or for an input that has no scripts. `--flatten` doesn't try it until every script has passed.
-  If anything was kept, it reports that FILE wasn't written. Adding to the file behind a descriptor,
-  such as /dev/fd/3, is only tested.
-- *Holding back.* Recovery gives up a write that was going well just when FILE would be replaced, some
-  script begins as blocks, and no script with more than a heading was recovered.
-- *Checking FILE.* FILE and its hidden files are always checked against the input first. So is FILE
-  against standard error, if it would be replaced, and only an open stream is ever added to. Finding a
-  match, and telling an open stream from a FILE that would be replaced, are only tested.
-- *Reporting.* Each kept script that's printed gets one report, with its line, its name (if that's
-  UTF-8) and its reason. The reason is what really went wrong with that script. Text before the first
-  script gets one report too, with its first line's number.
-- *The exit code* is 2 if the input isn't a readable save, or has no scripts to write to FILE, or the
-  command finds that an output leads to the input or would remove it, or that standard error leads to a
-  FILE that would be replaced. It's 3 if output was lost or FILE couldn't be written. Otherwise, with
-  the right arguments, it's 1 if any script or text was kept, and 0 if none was.
-- The work on each script can be stopped by itself, as it is when memory runs out or Python dies.
-- No index, sum or contract in the command's own code can fail.
+### What is proved
+These hold for every input. The proofs don't cover any Python code, or running out of memory or stack,
+and they take the standard library's word for reading, splitting lines, escaping and writing.
 
-These proofs don't cover running out of memory or stack, or any Python code. They take the standard
-library's word for reading, splitting lines, escaping and writing.
+- **Recovered blocks flatten to exactly the saved steps.** They hold every action, once and in order,
+  even one that can never run.
+- **A script that was built from blocks is never called damaged or tangled,** so long as its name and
+  slots aren't empty and have no CR or LF. With at most 1,000 steps, it's never called too deep either.
+  The search for blocks always ends.
+- **Scripts are read as they were written.** The input is cut before each heading and nowhere else. Steps
+  are loaded, and blocks are read, just when they're well formed, and nothing in them is changed.
+- **`--flatten` prints the old module's answer** for a script's blocks, with a notice just when they would
+  open again differently. It copies steps, and passes them in silence only if they load.
+- **Every script is printed once and in order,** unless output is lost. A kept one is printed byte for
+  byte, and gets one report, with its line and the true reason. Text before the first script is printed
+  first, byte for byte, and gets one report too.
+- **No file but FILE is written,** and only after it's been checked against the input. It's never written
+  from an input with no scripts, or by `--flatten` if anything was kept. Recovery holds a finished result
+  back just when `--flatten` seems to have been forgotten.
+- **The exit code is as the tables above say** for all that the command finds, given the right arguments.
+- No index, sum or contract in the command's own code can fail, and the work on each script can be
+  stopped without stopping the rest.
 
-**Checked on every run:** The old module reads the very text that's about to be printed, and has to
-give back the saved script, apart from line endings and empty lines. If it doesn't, the script is
-kept as steps. It's proved that this check can't be skipped, and that it compares with the saved
-bytes. How blocks are turned into text isn't proved, so in recovery this check is what covers it.
+### What is checked on every run
+Turning blocks into text isn't proved. So in recovery, the old module flattens the very text that's about
+to be printed, and the script is kept unless that gives the saved steps. With `--flatten`, the new steps
+are recovered before they're printed, which shows that they'll open again, but wouldn't notice a lost
+block. It's proved that neither check can be skipped.
 
-With `--flatten`, recovery is run on the very steps that are about to be printed for a script's blocks,
-and has to give blocks. If it doesn't, the script is kept as blocks. It's proved that this check can't
-be skipped. It shows that the steps will open again, but wouldn't notice a lost block.
+### What is only tested
+- The proofs rest on descriptions of the old module. Random scripts and damaged saves test that those
+  match it, that it accepts the blocks that are printed, and that its steps play as their blocks do.
+- A save comes back from a round with no edits, `--flatten` loses no block, and the old loader loads what
+  it gives. The built program is run on 5,000 random scripts, before and after random edits.
+- Models check which blocks are chosen when several have the same steps, how deep they are, and which
+  mistake is reported. They try every small script, and 120,000 random ones for the choice of blocks.
+- Long scripts aren't refused without cause. The tests try 210,000 steps, and blocks 1,000 deep.
+- If memory runs out or Python dies, only that script is kept. A stand-in plays the dying Python.
+  `--flatten --output` holds the whole new save in memory, so it runs short sooner.
+- FILE gets the very bytes that would have been printed, and is never half written. A kill, a power cut, a
+  failing disk and a second run are simulated, and links, permissions and pipes are tried for real.
+- Telling what kind of file FILE is, adding to the file behind a descriptor, and noticing that an output
+  leads to the input or would remove it, are tried on real files.
+- Tests also cover the wording of the messages, the line or step that a reason points to, and the exit
+  code for wrong arguments.
 
-**Only tested:**
-- The two descriptions match the old module. Its steps are compared with a model on random scripts,
-  and its loader with the new one on damaged saves. Its steps also play as their blocks do.
-- The old module accepts the printed blocks, so that a script whose blocks were found isn't kept
-  after all.
-- Scripts of over 1,000 steps aren't refused as too deep without cause. The tests try 210,000 steps,
-  50,000 elses in a row, and each kind of block 1,000 deep. Blocks come back no deeper than they
-  were built, but for one exception, which is in NOTES.md.
-- Which blocks are chosen when several would give the same steps, and that an `else` is never deeper
-  than the inner loop it replaces. Every script of up to seven steps, and 120,000 random ones, are
-  compared with a model of the rule.
-- A save that's recovered and flattened unedited comes back, and the old loader loads all that
-  `--flatten` prints when it exits 0. The built program is run on 5,000 random scripts with odd slots,
-  before and after random edits.
-- Which mistake is reported, and on which line. Every script of up to five lines, and of up to eight
-  from fewer kinds of line, is compared with a model.
-- If Python dies, only that script is kept, and it's reported as a crash. The test uses a stand-in.
-- If a script needs more memory than the command may use, only that script is kept, and it's reported.
-  `--flatten --output` also holds the whole new save in memory, so it runs short sooner.
-- FILE gets the very bytes that would have been printed, so the old loader loads all that
-  `--flatten --output` writes. That's run on the same 5,000 scripts, and on the largest ones.
-- FILE is never half written. A kill, a power cut and a failing disk are simulated at each file
-  operation, and so is a second run at the same time. Links, permissions and pipes are tried for real.
-- A stream or a FILE that leads to the save is noticed before anything is written, and so is standard
-  error that leads to a regular FILE. So is an input that writing FILE would remove, which is tried with
-  what real killed runs leave.
-- A file behind an open stream keeps what it had, and gets the whole result, or else the exit code is 3.
-- The wording of each reason, which damage and which line or step it points to, the other messages,
-  and the exit code for wrong arguments.
+To check all of this yourself, run `stet prove --thorough` and `stet test --thorough --scripts`.
+
+## Where the code is
+| Place | What it does |
+|-|-|
+| src/main.stet | It reads the options and the input, and has the rules for the whole program. |
+| src/clashes.stet | It checks that the run won't harm its input or FILE. |
+| src/inputs.stet | It cuts the input into scripts, and loads their steps. |
+| src/conversion.stet | It takes each script in turn, and reports any notice from src/outcomes.stet. |
+| src/recovery.stet | It recovers one script, whose blocks src/nesting.stet finds. |
+| src/flattening.stet | It flattens one script, whose blocks src/edits.stet reads. |
+| src/isolation.stet | It runs the work on one script in a task of its own. |
+| src/delivery.stet | It sends the result to standard output, or to FILE by way of src/output_file.stet. |
+| src/failures.stet | It lists every reason that a run stops short, or doesn't write FILE. |
+| legacy/flat_saves.py | This is the old module. It runs in a sandbox, with no access to your files or the network. |
+
+The claims use three descriptions, which share only types with the command. src/block_steps.stet has the
+steps of each block, src/save_text.stet has how a save is spelled, and src/block_text.stet has how edited
+blocks are written. The longer proofs are in src/proofs/.
+
+Each module's tests are beside it. Those in src/command/ run the whole command on a simulated machine,
+and the scripts in test/ run the built program on the real one.
