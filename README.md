@@ -211,16 +211,16 @@ and they take the standard library's word for reading, splitting lines, escaping
 - **A script that was built from blocks is never called damaged or tangled,** so long as its name and
   slots aren't empty and have no CR or LF. With at most 1,000 steps, it's never called too deep either.
   The search for blocks always ends.
-- **Scripts are read as they were written.** The input is cut before each heading and nowhere else. Steps
-  are loaded, and blocks are read, just when they're well formed, and nothing in them is changed.
+- **Scripts are read as they were written.** The input that was named is cut before each heading and
+  nowhere else. Steps are loaded, and blocks are read, just when they're well formed, and with no change.
 - **`--flatten` prints the old module's answer** for a script's blocks, with a notice just when they would
   open again differently. It copies steps, and passes them in silence only if they load.
 - **Every script is printed once and in order,** unless output is lost. A kept one is printed byte for
   byte, and gets one report, with its line and the true reason. Text before the first script is printed
-  first, byte for byte, and gets one report too.
+  first, byte for byte, and gets one report too. Nothing else but `--help` goes to standard output.
 - **No file but FILE is written,** and only after it's been checked against the input. It's never written
   from an input with no scripts, or by `--flatten` if anything was kept. Recovery holds a finished result
-  back just when `--flatten` seems to have been forgotten.
+  back just when FILE would be replaced and `--flatten` seems to have been forgotten.
 - **The exit code is as the tables above say** for all that the command finds, given the right arguments.
 - No index, sum or contract in the command's own code can fail, and the work on each script can be
   stopped without stopping the rest.
